@@ -1,0 +1,88 @@
+import ./addresses { Address }
+
+const sample = """
+  # Two towers.
+  link hill lake
+
+  tower hill
+    gateway 192.0.2.1
+    route 10.0.0.0/8 via lake  # lake is declared below
+  tower lake
+    customer 10.0.1.0/24 Lake View   School
+  """
+
+fn prefix(text: Str) -> Prefix {
+  addresses.parse_prefix(text)?.prefix else panic("it's valid")
+}
+
+fn address(text: Str) -> Address { addresses.parse_address(text) else panic("it's valid") }
+
+test "every kind of line is read" {
+  text = each(sample, sample.replace("\n", "\r\n").replace("  ", "\t"), "\u{feff}{sample}\n")
+  hill_routes: List<Route> = [
+    Route { prefix: prefix("192.0.2.1/32"), target: :local(:gateway) },
+    Route { prefix: prefix("10.0.0.0/8"), target: :neighbor(1) },
+  ]
+  block = prefix("10.0.1.0/24")
+  expected = Network {
+    towers: [
+      Tower { name: "hill", routes: hill_routes },
+      Tower { name: "lake", routes: [Route { prefix: block, target: :local(:customer(0)) }] },
+    ],
+    links: Set.of([Link { one_end: 0, other_end: 1 }]),
+    customers: [Customer { name: "Lake View School", block, tower: 1 }],
+    gateways: Map.of_pairs([(Family.ipv4, Gateway { tower: 0, address: address("192.0.2.1") })]),
+  }
+
+  expect parse(text) == Parsed { network: expected, flags: [] }
+}
+
+test "stray host bits and routes with no link are flagged, in the order of their lines" {
+  parsed = parse("""
+    tower a
+      gateway 2001:db8::1
+      route ::/0 via b
+      customer 2001:db8:1::5/48 Ann
+    tower b
+      route 10.0.0.129/25 via c
+    tower c
+    link c b
+    """)
+
+  expect parsed.flags.map(flag => "{flag.line}: {flag.message}") == [
+    "3: a has no link to b, so this route is never used",
+    "4: 2001:db8:1::5/48 has stray host bits, and is read as 2001:db8:1::/48",
+    "6: 10.0.0.129/25 has stray host bits, and is read as 10.0.0.128/25",
+  ]
+  expect parsed.network.towers[1].routes[0].prefix == prefix("10.0.0.128/25")
+}
+
+// Semicolons stand for line breaks.
+fn refusal(text: Str) -> Text {
+  _ = parse(text.replace(";", "\n")) catch e { return "{e.line}: {e.message}" }
+  "accepted"
+}
+
+test refusal {
+  ""                                        => "accepted"
+  "towr a"                                  => "1: expected tower, link, route, customer or gateway"
+  "tower a b"                               => "1: expected tower NAME"
+  "tower a;link a"                          => "2: expected link TOWER TOWER"
+  "tower a;route ::/0 a"                    => "2: expected route PREFIX via TOWER"
+  "tower a;customer ::/0"                   => "2: expected customer PREFIX NAME"
+  "tower a;gateway"                         => "2: expected gateway ADDRESS"
+  "tower a,b"                               => "1: a tower's name can't have a comma"
+  "tower a;tower a"                         => "2: there's already a tower named a"
+  "tower a;tower b;tower a"                 => "3: there's already a tower named a"
+  "tower a;link a a"                        => "2: a can't be linked to itself"
+  "tower a;link a A"                        => "2: there's no tower named A"
+  "tower a;tower b;link a b;link b a"       => "accepted"
+  "tower a;route ::/0 via b"                => "2: there's no tower named b"
+  "route ::/0 via a;tower a"                => "1: this has to come after a tower line"
+  "customer ::/0 Ann;tower a"               => "1: this has to come after a tower line"
+  "gateway ::1;tower a"                     => "1: this has to come after a tower line"
+  "tower a;route ::1 via a"                 => "2: ::1 isn't a prefix, such as 10.20.0.0/16 or 2001:db8::/32"
+  "tower a;gateway ::1/128"                 => "2: ::1/128 isn't an IP address"
+  "tower a;gateway ::1;tower b;gateway ::2" => "4: there's already an IPv6 gateway"
+  "tower a;gateway ::1;customer 1.0.0.0/8 Bo" => "3: there's no IPv4 gateway to trace this block from"
+}

@@ -2,7 +2,8 @@
 // that it judges.
 
 import ./addresses { Family, Position, Prefix }
-import ./network { Link, Network, Route, TowerId }
+import ./network { Link, Network, Route, Target, TowerId }
+import ./tracer { Trail }
 
 pub spec fn holds(prefix: Prefix, position: Position) -> Bool {
   prefix.first <= position <= prefix.last
@@ -37,4 +38,66 @@ pub spec fn beats(a: Route, a_index: Int, b: Route, b_index: Int) -> Bool {
   if a.prefix.length != b.prefix.length { return a.prefix.length > b.prefix.length }
   if (a.target is :local(_)) != (b.target is :local(_)) { return a.target is :local(_) }
   a_index <= b_index
+}
+
+// The tower sends this address to `target`, or has no route for it if that's none.
+pub spec fn sends(
+  network: Network,
+  down: Link?,
+  tower: TowerId,
+  family: Family,
+  position: Position,
+  target: Target?,
+) -> Bool {
+  if tower >= network.towers.size { return false }
+  routes = network.towers[tower].routes
+  if target is none {
+    return every route in routes {
+      not (is_usable(network, down, tower, family, route) and holds(route.prefix, position))
+    }
+  }
+
+  any best, chosen in routes {
+    target == chosen.target
+      and is_usable(network, down, tower, family, chosen)
+      and holds(chosen.prefix, position)
+      and every index, route in routes {
+        if is_usable(network, down, tower, family, route) and holds(route.prefix, position) {
+          beats(chosen, best, route, index)
+        }
+      }
+  }
+}
+
+// Traffic for this address that starts at `from` passes just these towers, and ends as the trail
+// says.
+pub spec fn follows(
+  network: Network,
+  down: Link?,
+  from: TowerId,
+  family: Family,
+  position: Position,
+  trail: Trail,
+) -> Bool {
+  towers = trail.towers
+  if towers.size == 0 { return false }
+  last = towers[towers.size - 1]
+  towers[0] == from
+    and (every i in 1..towers.size {
+      sends(network, down, towers[i - 1], family, position, :neighbor(towers[i]))
+    })
+    and match trail.ending {
+      :delivered(host) => sends(network, down, last, family, position, :local(host))
+      :no_route => sends(network, down, last, family, position, none)
+      :loops_to(next) =>
+        towers.has(next) and sends(network, down, last, family, position, :neighbor(next))
+    }
+}
+
+// Every hop is over a link that's up, including the one that closes a loop.
+pub spec fn stays_on_air(network: Network, down: Link?, trail: Trail) -> Bool {
+  towers = trail.towers
+  towers.size > 0
+    and (every i in 1..towers.size { is_up(network, down, towers[i - 1], towers[i]) })
+    and if trail.ending is :loops_to(next) { is_up(network, down, towers[towers.size - 1], next) }
 }

@@ -1,0 +1,114 @@
+// Follows an address from tower to tower.
+
+import ./addresses { Family, Position }
+import ./network { Host, Link, Network, Route, Target, TowerId }
+import ./prefix_table { PrefixTable }
+import ./routing_rules as rules
+
+// What the last tower of a trail does with the traffic.
+pub type Ending = delivered(Host) | no_route | loops_to(TowerId)
+
+// A path through the network. No tower is in it twice.
+pub data Trail { towers: List<TowerId>, ending: Ending }
+
+// Every address from the one that was traced through `last` takes this trail.
+pub data Traced { trail: Trail, last: Position }
+
+// The tables that the towers use for one family of addresses while a link is down, or none is.
+pub type Tracer {
+  pub readonly network: Network,
+  pub readonly down: Link?,
+  pub readonly family: Family,
+  tables: List<PrefixTable>,
+}
+  claim @tables.size == @network.towers.size
+  claim every tower, table in @tables { is_table_of(@network, @down, tower, @family, table) }
+
+spec fn is_table_of(
+  network: Network,
+  down: Link?,
+  tower: TowerId,
+  family: Family,
+  table: PrefixTable,
+) -> Bool {
+  tower < network.towers.size
+    and table.routes == network.towers[tower].routes
+    and table.usable.size == table.routes.size
+    and every i, route in table.routes {
+      table.usable[i] == rules.is_usable(network, down, tower, family, route)
+    }
+}
+
+pub fn Tracer.new(network: Network, down: Link?, family: Family) -> Tracer {
+  claim identical(result.network, network), result.down == down, result.family == family
+
+  var tables = List<PrefixTable>()
+  for id, tower in network.towers {
+    invariant tables.size == id
+    invariant every done, table in tables { is_table_of(network, down, done, family, table) }
+
+    usable =
+      tower.routes.map(route => route.prefix.family == family and works(network, down, id, route))
+    tables.push(PrefixTable.new(tower.routes, usable))
+  }
+
+  Tracer { network, down, family, tables }
+}
+
+fn works(network: Network, down: Link?, tower: TowerId, route: Route) -> Bool {
+  :neighbor(next) = route.target else return true
+  network.has_link(tower, next)
+    and down != Link { one_end: tower, other_end: next }
+    and down != Link { one_end: next, other_end: tower }
+}
+
+// The tower treats every address from the one asked about through `last` this way.
+data Hop { target: Target?, last: Position }
+
+fn Tracer.next_hop(self, tower: TowerId, position: Position) -> Hop {
+  claim tower < @tables.size, position <= result.last
+  claim every other: Position {
+    if position <= other <= result.last {
+      rules.sends(@network, @down, tower, @family, other, result.target)
+    }
+  }
+
+  table = @tables[tower]
+  found = table.find(position)
+  Hop { target: found.winner.map(index => table.routes[index].target), last: found.last }
+}
+
+pub fn Tracer.trace(self, from: TowerId, position: Position) -> Traced {
+  claim position <= result.last
+  claim every other: Position {
+    if position <= other <= result.last {
+      rules.follows(@network, @down, from, @family, other, result.trail)
+    }
+  }
+
+  var towers: List<TowerId> = [from], last = i128.max_value()
+  loop {
+    invariant towers.size > 0, towers[0] == from, position <= last
+    invariant every other: Position {
+      if position <= other <= last {
+        every i in 1..towers.size {
+          rules.sends(@network, @down, towers[i - 1], @family, other, :neighbor(towers[i]))
+        }
+      }
+    }
+
+    hop = @next_hop(towers[towers.size - 1], position)
+    last = min(last, hop.last)
+    ending: Ending = match hop.target {
+      none => :no_route
+      some(:local(host)) => :delivered(host)
+      some(:neighbor(next)) if towers.has(next) => :loops_to(next)
+      some(:neighbor(next)) => {
+        towers.push(next)
+        continue
+      }
+    }
+
+    return Traced { trail: Trail { towers, ending }, last }
+  }
+}

@@ -2,7 +2,8 @@
 // that it judges.
 
 import ./addresses { Family, Position, Prefix }
-import ./network { Link, Network, Route, Target, TowerId }
+import ./audit { Finding, Range }
+import ./network { CustomerId, Link, Network, Route, Target, TowerId }
 import ./tracer { Trail }
 
 pub spec fn holds(prefix: Prefix, position: Position) -> Bool {
@@ -100,4 +101,46 @@ pub spec fn stays_on_air(network: Network, down: Link?, trail: Trail) -> Bool {
   towers.size > 0
     and (every i in 1..towers.size { is_up(network, down, towers[i - 1], towers[i]) })
     and if trail.ending is :loops_to(next) { is_up(network, down, towers[towers.size - 1], next) }
+}
+
+// Each address of the block is in exactly one range, and no other address is in any.
+pub spec fn covers_once(ranges: [Range], block: Prefix) -> Bool {
+  every position: Position {
+    ranges.count(range => range.first <= position <= range.last)
+      == if holds(block, position) { 1 } else { 0 }
+  }
+}
+
+// Every address in the range takes the range's outward trail.
+pub spec fn is_uniform(
+  network: Network,
+  down: Link?,
+  from: TowerId,
+  family: Family,
+  range: Range,
+) -> Bool {
+  every position: Position {
+    if range.first <= position <= range.last {
+      follows(network, down, from, family, position, range.outward)
+    }
+  }
+}
+
+// The finding's trails are the ones that this customer's traffic takes, from the gateway and back.
+pub spec fn has_true_trails(
+  network: Network,
+  down: Link?,
+  id: CustomerId,
+  finding: Finding,
+) -> Bool {
+  customer = network.customers.get(id) else return false
+  family = customer.block.family
+  gateway = network.gateways.get(family) else return false
+  follows(network, down, customer.tower, family, gateway.address.position, finding.back)
+    and every range in finding.ranges { is_uniform(network, down, gateway.tower, family, range) }
+}
+
+// The outward trail reaches this very customer, and the return trail reaches the gateway.
+pub spec fn both_arrive(id: CustomerId, outward: Trail, back: Trail) -> Bool {
+  outward.ending == :delivered(:customer(id)) and back.ending == :delivered(:gateway)
 }

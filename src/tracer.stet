@@ -67,6 +67,7 @@ data Hop { target: Target?, last: Position }
 
 fn Tracer.next_hop(self, tower: TowerId, position: Position) -> Hop {
   claim tower < @tables.size, position <= result.last
+  claim if result.target is some(:neighbor(next)) { rules.is_up(@network, @down, tower, next) }
   claim every other: Position {
     if position <= other <= result.last {
       rules.sends(@network, @down, tower, @family, other, result.target)
@@ -86,9 +87,12 @@ pub fn Tracer.trace(self, from: TowerId, position: Position) -> Traced {
     }
   }
 
+  claim rules.stays_on_air(@network, @down, result.trail)
+
   var towers: List<TowerId> = [from], last = i128.max_value()
   loop {
     invariant towers.size > 0, towers[0] == from, position <= last
+    invariant every i in 1..towers.size { rules.is_up(@network, @down, towers[i - 1], towers[i]) }
     invariant every other: Position {
       if position <= other <= last {
         every i in 1..towers.size {

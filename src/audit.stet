@@ -1,0 +1,118 @@
+// Divides each customer's block into ranges that behave alike, and judges each one.
+
+import ./addresses { Position, Prefix }
+import ./network { CustomerId, Link, Network, TowerId }
+import ./routing_rules as rules
+import ./tracer { Tracer, Trail }
+
+pub type Verdict = healthy | loops | vanishes | no_way_back
+
+pub data Range { first: Position, last: Position, outward: Trail, verdict: Verdict }
+  where first <= last
+
+// What happens to one customer's block. Replies are routed by where they're going and not by who
+// sent them, so all of its ranges share the way back.
+pub data Finding { ranges: List<Range>, back: Trail }
+
+// Returns a finding for each customer, in the same order.
+pub fn audit(network: Network, down: Link?) -> List<Finding> {
+  claim result.size == network.customers.size
+  claim every id, finding in result { is_sound(network, down, id, finding) }
+
+  ipv4 = Tracer.new(network, down, :ipv4)
+  ipv6 = Tracer.new(network, down, :ipv6)
+  var findings = List<Finding>()
+  for id, customer in network.customers {
+    invariant findings.size == id
+    invariant every done, finding in findings { is_sound(network, down, done, finding) }
+
+    findings.push(match customer.block.family {
+      :ipv4 => audit_customer(ipv4, id)
+      :ipv6 => audit_customer(ipv6, id)
+    })
+  }
+
+  findings
+}
+
+spec fn is_sound(network: Network, down: Link?, id: CustomerId, finding: Finding) -> Bool {
+  id < network.customers.size
+    and rules.covers_once(finding.ranges, network.customers[id].block)
+    and rules.has_true_trails(network, down, id, finding)
+    and rules.stays_on_air(network, down, finding.back)
+    and every range in finding.ranges {
+      rules.stays_on_air(network, down, range.outward)
+        and (range.verdict == :healthy) == rules.both_arrive(id, range.outward, finding.back)
+    }
+}
+
+fn audit_customer(tracer: Tracer, id: CustomerId) -> Finding {
+  proved require id < tracer.network.customers.size
+  proved require tracer.network.customers[id].block.family == tracer.family
+  claim is_sound(tracer.network, tracer.down, id, result)
+
+  customer = tracer.network.customers[id]
+  gateway = tracer.network.gateways.get(tracer.family)
+    else panic("the parser refuses a customer with no gateway")
+  back = tracer.trace(customer.tower, gateway.address.position).trail
+  ranges = divide(tracer, gateway.tower, customer.block, id, back)
+  Finding { ranges, back }
+}
+
+// Each trace says how far its trail holds, so the next one starts just past that. The work depends
+// on the number of routes, and not on the size of the block.
+fn divide(
+  tracer: Tracer,
+  from: TowerId,
+  block: Prefix,
+  id: CustomerId,
+  back: Trail,
+) -> List<Range> {
+  claim rules.covers_once(result, block)
+  claim every range in result {
+    rules.is_uniform(tracer.network, tracer.down, from, tracer.family, range)
+      and rules.stays_on_air(tracer.network, tracer.down, range.outward)
+      and range.verdict == judge(id, range.outward, back)
+  }
+
+  var ranges = List<Range>(), next = block.first
+  loop {
+    invariant block.first <= next <= block.last
+    invariant if ranges.last() is some(previous) { previous.last + 1 == next }
+    invariant every position: Position {
+      ranges.count(range => range.first <= position <= range.last)
+        == if block.first <= position < next { 1 } else { 0 }
+    }
+
+    invariant every range in ranges {
+      rules.is_uniform(tracer.network, tracer.down, from, tracer.family, range)
+        and rules.stays_on_air(tracer.network, tracer.down, range.outward)
+        and range.verdict == judge(id, range.outward, back)
+    }
+
+    traced = tracer.trace(from, next)
+    last = min(traced.last, block.last)
+
+    // Different routes may lead the same way, and then they make one range.
+    var first = next
+    if ranges.last() is some(previous) and previous.outward == traced.trail {
+      first = previous.first
+      _ = ranges.pop()
+    }
+
+    verdict = judge(id, traced.trail, back)
+    ranges.push(Range { first, last, outward: traced.trail, verdict })
+    if last == block.last { return ranges }
+    next = last + 1
+  }
+}
+
+// A fault on the way out is named first, since nothing can be answered until it's mended.
+fn judge(id: CustomerId, outward: Trail, back: Trail) -> Verdict {
+  match outward.ending {
+    :loops_to(_) => :loops
+    :no_route => :vanishes
+    :delivered(host) if host != :customer(id) => :vanishes
+    :delivered(_) => if back.ending == :delivered(:gateway) { :healthy } else { :no_way_back }
+  }
+}

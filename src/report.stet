@@ -1,0 +1,85 @@
+// Puts the findings into words.
+
+import printf
+import ./addresses
+import ./audit { Finding, Range, Verdict }
+import ./network { Customer, CustomerId, Host, Network }
+import ./parser { Flag }
+import ./tracer { Trail }
+
+pub fn render(network: Network, flags: [Flag], findings: [Finding]) -> Text {
+  var lines = flags.map(flag => "line {flag.line}: {flag.message}")
+  if not lines.is_empty() { lines.push("") }
+  for id, finding in findings {
+    lines.push(heading(network, network.customers[id]))
+    for range in finding.ranges { lines.append(range_lines(network, id, range, finding.back)) }
+    lines.push("")
+  }
+
+  lines.push(summary(flags, findings))
+
+  // Names come from the file, and mustn't be able to redraw the terminal.
+  lines.map(line => printf.replace_control_chars(line) + "\n").join("")
+}
+
+pub fn is_all_clear(flags: [Flag], findings: [Finding]) -> Bool {
+  flags.is_empty()
+    and findings.all(finding => finding.ranges.all(range => range.verdict == :healthy))
+}
+
+fn heading(network: Network, customer: Customer) -> Text {
+  tower = network.towers[customer.tower].name
+  "{customer.name}: {addresses.format_prefix(customer.block)} at {tower}"
+}
+
+fn range_lines(network: Network, id: CustomerId, range: Range, back: Trail) -> List<Text> {
+  family = network.customers[id].block.family
+  first = addresses.format_address(family, range.first)
+  last = addresses.format_address(family, range.last)
+  title = "  {first} - {last}: {words_for(range.verdict)}"
+  if range.verdict == :healthy { return [title] }
+
+  [
+    title,
+    "    out:  {describe(network, range.outward, :customer(id))}",
+    "    back: {describe(network, back, :gateway)}",
+  ]
+}
+
+table words_for(verdict: Verdict) -> Str {
+  :healthy     => "healthy"
+  :loops       => "loops"
+  :vanishes    => "vanishes"
+  :no_way_back => "no way back"
+}
+
+fn describe(network: Network, trail: Trail, meant_for: Host) -> Text {
+  towers = trail.towers.map(tower => network.towers[tower].name).join(" > ")
+  match trail.ending {
+    :loops_to(next) => "{towers} > {network.towers[next].name} (loop)"
+    :no_route => "{towers} (no usable route)"
+    :delivered(host) if host == meant_for => "{towers} (arrives)"
+    :delivered(:gateway) => "{towers} (taken by the gateway)"
+    :delivered(:customer(id)) => {
+      other = network.customers[id]
+      "{towers} (taken by {other.name}, {addresses.format_prefix(other.block)})"
+    }
+  }
+}
+
+fn summary(flags: [Flag], findings: [Finding]) -> Text {
+  blocks = findings.size.with_noun("block", "blocks")
+  ranges = findings.sum(finding => finding.ranges.size).with_noun("range", "ranges")
+  counts = [
+    "{count(findings, :healthy)} healthy",
+    "{count(findings, :loops)} looping",
+    "{count(findings, :vanishes)} vanishing",
+    "{count(findings, :no_way_back)} with no way back",
+  ]
+
+  "{blocks} in {ranges}: {counts.join(", ")}. {flags.size.with_noun("flag", "flags")}."
+}
+
+fn count(findings: [Finding], verdict: Verdict) -> Int {
+  findings.sum(finding => finding.ranges.count(range => range.verdict == verdict))
+}

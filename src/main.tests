@@ -81,6 +81,31 @@ test "a file that can't be used gives no report" with scenarios {
   })
 }
 
+test "with a link down, the backups take over on the way out and on the way back" with scenarios {
+  with_tool(() => {
+    report = run_command("kiambu.net --down ruiru,nairobi").stdout
+    expect report.contains("\nThe link between ruiru and nairobi is down.\n")
+    expect report.contains("""
+        10.20.2.0 - 10.20.2.127: healthy
+        10.20.2.128 - 10.20.2.255: loops
+          out:  nairobi > kiambu > ruiru > kiambu (loop)
+          back: thika > ruiru > kiambu > nairobi (arrives)
+      """)
+  })
+}
+
+test "only one link that exists can be taken down" with scenarios {
+  with_tool(() => {
+    expect run_command("kiambu.net --down {each("thika", "thika,ruiru,kiambu")}")
+      == refused("--down: expected two towers, as in A,B")
+    expect run_command("kiambu.net --down thika,nyeri")
+      == refused("--down: there's no tower named nyeri")
+    expect run_command("kiambu.net --down thika,limuru")
+      == refused("--down: there's no link between thika and limuru")
+    expect run_command("kiambu.net --down thika,ruiru --down kiambu,limuru").exit_code == 2
+  })
+}
+
 test "a reader that goes away ends the tool with 141" with scenarios {
   with_tool(() => {
     process = start_command("kiambu.net")

@@ -3,13 +3,19 @@
 import printf
 import ./addresses
 import ./audit { Finding, Range, Verdict }
-import ./network { Customer, CustomerId, Host, Network }
+import ./network { Customer, CustomerId, Host, Link, Network }
 import ./parser { Flag }
 import ./tracer { Trail }
 
-pub fn render(network: Network, flags: [Flag], findings: [Finding]) -> Text {
+pub fn render(network: Network, down: Link?, flags: [Flag], findings: [Finding]) -> Text {
   var lines = flags.map(flag => "line {flag.line}: {flag.message}")
   if not lines.is_empty() { lines.push("") }
+  if down is some(link) {
+    (a, b) = (network.towers[link.one_end].name, network.towers[link.other_end].name)
+    lines.push("The link between {a} and {b} is down.")
+    lines.push("")
+  }
+
   for id, finding in findings {
     lines.push(heading(network, network.customers[id]))
     for range in finding.ranges { lines.append(range_lines(network, id, range, finding.back)) }

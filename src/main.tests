@@ -113,3 +113,20 @@ test "a reader that goes away ends the tool with 141" with scenarios {
     expect process.wait_for_exit(1m) == 141
   })
 }
+
+// Stet's own damaging of inputs leaves out tests that call Go.
+test "a damaged file gets a report or one message" (position: u16, new_byte: u8?) with scenarios {
+  var input = copy kiambu
+  index = Int(position) % input.size
+  if new_byte is some(byte) { input[index] = byte } else { input.truncate(index) }
+  with_tool(() => {
+    write_file("damaged", input)
+    outcome = run_command("damaged")
+    if outcome.exit_code == 2 {
+      expect outcome.stdout == "" and outcome.stderr.count("\n") == 1
+    } else {
+      expect outcome.exit_code <= 1 and outcome.stderr == ""
+      expect outcome.stdout.contains(" with no way back. ")
+    }
+  })
+}

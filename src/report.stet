@@ -77,10 +77,10 @@ fn summary(flags: [Flag], findings: [Finding]) -> Text {
   blocks = findings.size.with_noun("block", "blocks")
   ranges = findings.sum(finding => finding.ranges.size).with_noun("range", "ranges")
   counts = [
-    "{count(findings, :healthy)} healthy",
-    "{count(findings, :loops)} looping",
-    "{count(findings, :vanishes)} vanishing",
-    "{count(findings, :no_way_back)} with no way back",
+    "{count(findings, :healthy).with_commas()} healthy",
+    "{count(findings, :loops).with_commas()} looping",
+    "{count(findings, :vanishes).with_commas()} vanishing",
+    "{count(findings, :no_way_back).with_commas()} with no way back",
   ]
 
   "{blocks} in {ranges}: {counts.join(", ")}. {flags.size.with_noun("flag", "flags")}."

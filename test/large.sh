@@ -1,0 +1,37 @@
+#!/bin/sh
+# Runs the built program, $PROGRAM, on a tree of 1,023 towers with 50 customers each. Each customer
+# has a route of its own at every tower above it, which makes about 460,000 lines.
+set -eu
+
+awk -v towers=1023 -v each=50 '
+function block(tower, i,  n) {
+  n = tower * each + i
+  return sprintf("10.%d.%d", int(n / 256), n % 256)
+}
+function add_routes(below, via,  i) {
+  if (below > towers) return
+  for (i = 0; i < each; i++) print "route " block(below, i) ".0/24 via t" via
+  add_routes(2 * below, via)
+  add_routes(2 * below + 1, via)
+}
+BEGIN {
+  for (t = 1; t <= towers; t++) {
+    print "tower t" t
+    if (t == 1) print "gateway 192.0.2.1"
+    else print "link t" t " t" int(t / 2) "\nroute 0.0.0.0/0 via t" int(t / 2)
+    for (i = 0; i < each; i++) print "customer " block(t, i) ".0/24 c" t "." i
+    add_routes(2 * t, 2 * t)
+    add_routes(2 * t + 1, 2 * t + 1)
+  }
+}' > network
+
+"$PROGRAM" network > out
+test "$(tail -n 1 out)" = \
+  '51,150 blocks in 51,150 ranges: 51,150 healthy, 0 looping, 0 vanishing, 0 with no way back. 0 flags.'
+
+# The 255 towers from t4 down are cut off, and t2 sends their traffic back by its default route.
+code=0
+"$PROGRAM" network --down t2,t4 > out || code=$?
+test "$code" = 1
+test "$(tail -n 1 out)" = \
+  '51,150 blocks in 51,150 ranges: 38,400 healthy, 12,750 looping, 0 vanishing, 0 with no way back. 0 flags.'

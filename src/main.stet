@@ -1,4 +1,4 @@
-// towertrace [--down A,B] FILE
+// towertrace [--down A,B] [--faults] FILE
 //
 // Exits with 0 if all is well, 1 if a range isn't healthy or a line is flagged, 2 if the command
 // line or the file can't be used, and 3 if the report couldn't be written.
@@ -15,6 +15,7 @@ import ./report
 data Options {
   file: cli.FileOrDash,  // the towers, links and routes, or - for standard input
   down: Text?,           // take down the radio link between these two towers
+  faults: Bool,          // leave out the healthy ranges
 }
 
 Options is cli.Cli { file as "FILE", down as "--down A,B" }
@@ -48,7 +49,7 @@ fn run(options: Options) -> Bool {
   parsed = read_network(options.file)
   down = options.down.map(ends => find_link(parsed.network, ends))
   findings = audit.audit(parsed.network, down)
-  text = report.render(parsed.network, down, parsed.flags, findings)
+  text = report.render(parsed.network, down, parsed.flags, findings, options.faults)
   io.with_stdout(add => add(text)) catch e {
     fail Failure.write_failed("the report is incomplete: {e}")
   }

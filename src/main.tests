@@ -42,6 +42,15 @@ test "the example's report" with scenarios {
   })
 }
 
+test "--faults leaves out the healthy ranges, and still counts them" with scenarios {
+  with_tool(() => {
+    shorter = run_command("kiambu.net").stdout
+      .replace("Ruiru Market: 10.20.1.0/24 at ruiru\n  10.20.1.0 - 10.20.1.255: healthy\n\n", "")
+      .replace("  10.20.2.0 - 10.20.2.127: healthy\n", "")
+    expect run_command("kiambu.net --faults") == CommandResult { exit_code: 1, stdout: shorter }
+  })
+}
+
 test "the exit code is 0 only with no fault and no flag" with scenarios {
   with_tool(() => {
     expect run_command("-", input: "{one_tower}customer 10.0.0.0/8 Ann").exit_code == 0

@@ -7,7 +7,13 @@ import ./network { Customer, CustomerId, Host, Link, Network }
 import ./parser { Flag }
 import ./tracer { Trail }
 
-pub fn render(network: Network, down: Link?, flags: [Flag], findings: [Finding]) -> Text {
+pub fn render(
+  network: Network,
+  down: Link?,
+  flags: [Flag],
+  findings: [Finding],
+  only_faults: Bool,
+) -> Text {
   var lines = flags.map(flag => "line {flag.line}: {flag.message}")
   if not lines.is_empty() { lines.push("") }
   if down is some(link) {
@@ -17,8 +23,10 @@ pub fn render(network: Network, down: Link?, flags: [Flag], findings: [Finding])
   }
 
   for id, finding in findings {
+    shown = finding.ranges.filter(range => not only_faults or range.verdict != :healthy)
+    if shown.is_empty() { continue }
     lines.push(heading(network, network.customers[id]))
-    for range in finding.ranges { lines.append(range_lines(network, id, range, finding.back)) }
+    for range in shown { lines.append(range_lines(network, id, range, finding.back)) }
     lines.push("")
   }
 

@@ -16,6 +16,7 @@ pub data Finding { ranges: List<Range>, back: Trail }
 
 // Returns a finding for each customer, in the same order.
 pub fn audit(network: Network, down: Link?) -> List<Finding> {
+  claim terminates
   claim result.size == network.customers.size
   claim every id, finding in result { is_sound(network, down, id, finding) }
 
@@ -38,6 +39,7 @@ pub fn audit(network: Network, down: Link?) -> List<Finding> {
 spec fn is_sound(network: Network, down: Link?, id: CustomerId, finding: Finding) -> Bool {
   id < network.customers.size
     and rules.covers_once(finding.ranges, network.customers[id].block)
+    and rules.are_widest(finding.ranges)
     and rules.has_true_trails(network, down, id, finding)
     and rules.stays_on_air(network, down, finding.back)
     and every range in finding.ranges {
@@ -68,7 +70,7 @@ fn divide(
   id: CustomerId,
   back: Trail,
 ) -> List<Range> {
-  claim rules.covers_once(result, block)
+  claim rules.covers_once(result, block), rules.are_widest(result)
   claim every range in result {
     rules.is_uniform(tracer.network, tracer.down, from, tracer.family, range)
       and rules.stays_on_air(tracer.network, tracer.down, range.outward)
@@ -77,7 +79,8 @@ fn divide(
 
   var ranges = List<Range>(), next = block.first
   loop {
-    invariant block.first <= next <= block.last
+    decreases block.last - next
+    invariant block.first <= next <= block.last, rules.are_widest(ranges)
     invariant if ranges.last() is some(previous) { previous.last + 1 == next }
     invariant every position: Position {
       ranges.count(range => range.first <= position <= range.last)

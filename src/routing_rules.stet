@@ -144,3 +144,10 @@ pub spec fn has_true_trails(
 pub spec fn both_arrive(id: CustomerId, outward: Trail, back: Trail) -> Bool {
   outward.ending == :delivered(:customer(id)) and back.ending == :delivered(:gateway)
 }
+
+// The ranges are in order, and none is cut where the outward trail stays the same.
+pub spec fn are_widest(ranges: [Range]) -> Bool {
+  every i in 1..ranges.size {
+    ranges[i - 1].last + 1 == ranges[i].first and ranges[i - 1].outward != ranges[i].outward
+  }
+}

@@ -91,6 +91,9 @@ pub fn Tracer.trace(self, from: TowerId, position: Position) -> Traced {
 
   var towers: List<TowerId> = [from], last = i128.max_value()
   loop {
+    decreases @tables.size + 1 - towers.size
+    invariant towers.all_distinct(tower => tower), towers.size <= @tables.size + 1
+    invariant every i in 0..towers.size - 1 { towers[i] < @tables.size }
     invariant towers.size > 0, towers[0] == from, position <= last
     invariant every i in 1..towers.size { rules.is_up(@network, @down, towers[i - 1], towers[i]) }
     invariant every other: Position {
@@ -102,6 +105,7 @@ pub fn Tracer.trace(self, from: TowerId, position: Position) -> Traced {
     }
 
     hop = @next_hop(towers[towers.size - 1], position)
+    proof pigeonhole_in_range(towers, tower => tower, 0, @tables.size)
     last = min(last, hop.last)
     ending: Ending = match hop.target {
       none => :no_route

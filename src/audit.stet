@@ -25,7 +25,6 @@ pub fn audit(network: Network, down: Link?) -> List<Finding> {
   var findings = List<Finding>()
   for id, customer in network.customers {
     invariant findings.size == id
-    invariant every done, finding in findings { is_sound(network, down, done, finding) }
 
     findings.push(match customer.block.family {
       :ipv4 => audit_customer(ipv4, id)

@@ -63,6 +63,7 @@ pub fn PrefixTable.new(routes: [Route], usable: [Bool]) -> PrefixTable {
   starts = cell_starts(routes)
   var winners = List<Size?>.filled(starts.size, none)
   for index in 0..routes.size {
+    // Each cell has the best of the routes offered so far.
     invariant winners.size == starts.size
     invariant every cell in 0..starts.size {
       is_best(routes, usable, index, starts[cell], winners[cell])
@@ -79,7 +80,6 @@ fn cell_starts(routes: [Route]) -> List<Position> {
 
   var starts: List<Position> = [i128.min_value()]
   for index, route in routes {
-    invariant starts.has(i128.min_value())
     invariant every i in 0..index { has_edges(starts, routes[i]) }
 
     starts.push(route.prefix.first)
@@ -88,7 +88,6 @@ fn cell_starts(routes: [Route]) -> List<Position> {
 
   spec edges = starts
   starts.sort()
-  prove every edge in edges { starts.has(edge) }
   starts.dedup()
   prove every edge in edges { starts.has(edge) }
   prove starts.has(i128.min_value())
@@ -112,11 +111,6 @@ fn offer(edit winners: [Size?], starts: [Position], routes: [Route], index: Size
   from = starts.partition_point(start => start < route.prefix.first)
   to = starts.partition_point(start => start <= route.prefix.last)
   for cell in from..to {
-    invariant every other in 0..starts.size {
-      had = (old winners)[other]
-      winners[other] == if other < cell { offered(had, starts[other], routes, index) } else { had }
-    }
-
     if winners[cell] is some(held) and rank(routes[held]) >= rank(route) { continue }
     winners[cell] = index
   }

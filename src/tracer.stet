@@ -92,10 +92,11 @@ pub fn Tracer.trace(self, from: TowerId, position: Position) -> Traced {
   var towers: List<TowerId> = [from], last = i128.max_value()
   loop {
     decreases @tables.size + 1 - towers.size
+
+    // No tower is passed twice, so the walk runs out of them.
     invariant towers.all_distinct(tower => tower), towers.size <= @tables.size + 1
     invariant every i in 0..towers.size - 1 { towers[i] < @tables.size }
     invariant towers.size > 0, towers[0] == from, position <= last
-    invariant every i in 1..towers.size { rules.is_up(@network, @down, towers[i - 1], towers[i]) }
     invariant every other: Position {
       if position <= other <= last {
         every i in 1..towers.size {

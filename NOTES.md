@@ -18,3 +18,19 @@
 4. The path shown for a range is the path of every address in it, and not just of the first.
 5. No path crosses the link that's down, or a link that doesn't exist.
 6. Every prefix with stray host bits is flagged, and no line that can't be read is skipped.
+
+## Other rules
+- A customer's block and a gateway's address count as routes at their tower, so a longer route there takes traffic away.
+- Customer blocks may overlap. Each is reported whole, and the part that another customer is handed vanishes.
+- A range that fails both outward and back is named for its outward fault. Both paths are printed.
+- Ranges that take the same towers to the same end are one range, even if different routes lead them there.
+- A path has no hop limit, so a long one that arrives is healthy.
+- An IPv4-mapped prefix, such as `::ffff:10.0.0.0/120`, is IPv6, and never matches IPv4 traffic.
+- The first line that can't be read stops the run, with no report. So does a tower that's unknown or declared twice, a
+  second gateway for a family, or a customer whose family has none.
+- A prefix needs its length, even if that's /32. An address can't have a zone.
+- A tower's name is one word with no comma, and its case matters. `#` starts a comment anywhere, even in a customer's name.
+- A link that's written twice is one link, and `--down` takes it down in both directions.
+- `--down` is refused if it's given twice, or if the two towers have no link.
+- `--faults` hides healthy ranges, but the last line still counts them.
+- A file with no customers is accepted, and reports 0 blocks.

@@ -1,20 +1,75 @@
-// Compares the whole report with a slow, plain model's, on random networks that are small enough to
-// trace one address at a time. The model calls nothing of the program's.
+// Compares the whole report with a slow, plain model's, on random networks. The model spells an
+// address as a text of 0s and 1s, and a prefix as the start of one, so it shares no arithmetic with
+// the program. It calls nothing of the program's.
+import addr
 import random
 import server/scenarios { CommandResult, run_command }
 import ./main
 
-// Every address is one of the top 16 of its family, so that prefixes often overlap.
-data Spot { is_ipv6: Bool, number: Int }
+data Spot { is_ipv6: Bool, bits: Text }
 
-// A prefix is written as `spot`, which may have stray bits, and holds 2^host_bits addresses.
-data Block { spot: Spot, host_bits: Int }
+// A prefix is written as `spot`, which may have stray bits after the first `length`.
+data Block { spot: Spot, length: Int }
 
 type Kind = route(Int) | customer | gateway
 data Line { tower: Int, block: Block, kind: Kind }
-data World { towers: Int, links: List<(Int, Int)>, down: (Int, Int)?, lines: List<Line> }
 
-fn random_world(seed: u64) -> World {
+data World {
+  towers: Int,
+  links: List<(Int, Int)>,
+  down: (Int, Int)?,
+  lines: List<Line>,
+  only_faults: Bool,
+}
+
+// Most of a world's prefixes begin with one stem and differ in the next four bits, so that they
+// often overlap. The region says where that is.
+type Region =
+  | top          // the last 16 addresses
+  | bottom       // the first 16, where the two families have the same numbers
+  | middle       // the 16 on each side of the middle, where an IPv6 position changes its sign
+  | whole_space  // prefixes from /0 to /4
+  | halfway      // around /16 and /64, where an IPv6 address is cut into two words
+  | anywhere
+
+fn random_bits(edit rng: random.Rng, count: Int) -> Text {
+  var bits = ""
+  for _ in 0..count { bits.add("{rng.below(2)}") }
+  bits
+}
+
+// Where a world puts one family's addresses. An untidy one has stray host bits.
+data Area { is_ipv6: Bool, width: Int, stems: List<Text>, is_tidy: Bool, has_any_length: Bool }
+
+fn random_area(edit rng: random.Rng, region: Region, is_ipv6: Bool, is_tidy: Bool) -> Area {
+  width = if is_ipv6 { 128 } else { 32 }
+  any_length = rng.between(0, width - 4)
+  stems: List<Text> = match region {
+    :top => ["1".repeat(width - 4)]
+    :bottom => ["0".repeat(width - 4)]
+    :middle => ["0" + "1".repeat(width - 5), "1" + "0".repeat(width - 5)]
+    :whole_space => [""]
+    :halfway => [random_bits(edit rng, width / 2 - 2)]
+    :anywhere => [random_bits(edit rng, any_length)]
+  }
+
+  Area { is_ipv6, width, stems, is_tidy, has_any_length: rng.chance(0.7) }
+}
+
+fn Area.random_block(self, edit rng: random.Rng) -> Block {
+  stem = rng.choice(@stems) else panic("there's a stem")
+  var length = stem.size + rng.below(5)
+  if @has_any_length and rng.chance(0.25) {
+    length = if rng.chance(0.6) { 0 } else { rng.between(0, @width) }
+  }
+
+  rest = if rng.chance(0.5) { 4 } else { @width - stem.size }
+  bits = (stem + random_bits(edit rng, rest)).pad_end(@width, '0')
+  block = Block { spot: Spot { is_ipv6: @is_ipv6, bits }, length }
+  if @is_tidy { Block { spot: block.first(), length } } else { block }
+}
+
+fn random_world(seed: u64, region: Region) -> World {
   var rng = random.new(seed), links = List<(Int, Int)>(), lines = List<Line>()
   towers = rng.between(1, 5)
   for a in 0..towers {
@@ -23,44 +78,61 @@ fn random_world(seed: u64) -> World {
     }
   }
 
-  for is_ipv6 in [false, true] {
-    block = Block { spot: Spot { is_ipv6, number: rng.below(16) }, host_bits: 0 }
+  // A tidy world gets no flag, so that its ranges alone decide the exit code.
+  is_tidy = rng.chance(0.3)
+  ipv4 = random_area(edit rng, region, false, is_tidy)
+  ipv6 = random_area(edit rng, region, true, is_tidy)
+  for area in [ipv4, ipv6] {
+    block = Block { spot: area.random_block(edit rng).spot, length: area.width }
     lines.push(Line { tower: rng.below(towers), block, kind: :gateway })
   }
 
   for _ in 0..rng.below(16 * towers) {
-    spot = Spot { is_ipv6: rng.chance(0.3), number: rng.below(16) }
-    block = Block { spot, host_bits: rng.below(5) }
-    kind: Kind = if rng.chance(0.15) { :customer } else { :route(rng.below(towers)) }
-    lines.push(Line { tower: rng.below(towers), block, kind })
+    area = if rng.chance(0.4) { ipv6 } else { ipv4 }
+    (tower, via) = (rng.below(towers), rng.below(towers))
+    kind: Kind = if rng.chance(0.15) { :customer } else { :route(via) }
+    is_linked = links.has((tower, via)) or links.has((via, tower))
+    if is_tidy and kind != :customer and not is_linked { continue }
+    lines.push(Line { tower, block: area.random_block(edit rng), kind })
   }
 
   rng.shuffle(edit lines)
   lines.sort_by(line => line.tower)
   down = if rng.chance(0.5) { rng.choice(links) } else { none }
-  World { towers, links, down, lines }
+  World { towers, links, down, lines, only_faults: rng.chance(0.3) }
 }
 
 fn Spot.text(self) -> Text {
-  if @is_ipv6 {
-    "ffff:ffff:ffff:ffff:ffff:ffff:ffff:{(0xfff0 + @number).hex(4)}"
-  } else {
-    "255.255.255.{240 + @number}"
-  }
+  bytes = List.filled_by(@bits.size / 8, i => {
+    u8(@bits[8 * i..8 * i + 8].parse_digits(2) else panic("they're bits"))
+  })
+
+  "{addr.from_bytes(bytes) else panic("there are 4 or 16")}"
 }
 
-fn Block.size(self) -> Int { 1 << @host_bits }
-fn Block.first(self) -> Spot { Spot { ..@spot, number: @spot.number / @size() * @size() } }
+fn Block.stem(self) -> Str { @spot.bits[..@length] }
 
-fn Block.length(self) -> Int {
-  (if @spot.is_ipv6 { 128 } else { 32 }) - @host_bits
+fn Block.filled(self, bit: u8) -> Spot {
+  Spot { ..@spot, bits: @stem().pad_end(@spot.bits.size, bit) }
 }
 
-fn Block.written(self) -> Text { "{@spot.text()}/{@length()}" }
-fn Block.masked(self) -> Text { "{@first().text()}/{@length()}" }
+fn Block.first(self) -> Spot { @filled('0') }
+fn Block.last(self) -> Spot { @filled('1') }
+fn Block.written(self) -> Text { "{@spot.text()}/{@length}" }
+fn Block.masked(self) -> Text { "{@first().text()}/{@length}" }
 
 fn Block.has(self, spot: Spot) -> Bool {
-  spot.is_ipv6 == @spot.is_ipv6 and spot.number / @size() == @spot.number / @size()
+  spot.is_ipv6 == @spot.is_ipv6 and spot.bits.starts_with(@stem())
+}
+
+// Halves a block until no line names a smaller one inside it, so that one address can stand for
+// each piece. A block of up to 16 addresses is cut into single ones anyway.
+fn World.pieces(self, block: Block) -> List<Block> {
+  host_bits = block.spot.bits.size - block.length
+  has_smaller = @lines.any(line => line.block.length > block.length and block.has(line.block.spot))
+  if host_bits == 0 or (host_bits > 4 and not has_smaller) { return [block] }
+  length = block.length + 1
+  @pieces(Block { spot: block.first(), length }) + @pieces(Block { spot: block.last(), length })
 }
 
 fn World.is_linked(self, a: Int, b: Int) -> Bool { @links.has((a, b)) or @links.has((b, a)) }
@@ -94,22 +166,15 @@ fn World.file(self) -> (Text, List<Text>) {
   (file.join("\n"), flags)
 }
 
-// Tries the smallest blocks first.
+// Tries the longest prefixes first.
 fn World.deciding_line(self, tower: Int, spot: Spot) -> Int? {
-  for host_bits in 0..=4 {
-    matching = List.filled_by(@lines.size, index => index).filter(index => {
-      line = @lines[index]
-      line.tower == tower and line.block.host_bits == host_bits and line.block.has(spot)
-    })
-
-    for index in matching {
-      if @lines[index].kind is not :route(_) { return index }
-    }
-
-    for index in matching {
-      :route(via) = @lines[index].kind else continue
-      if @is_linked(tower, via) and @down != (tower, via) and @down != (via, tower) { return index }
-    }
+  matching = List
+    .filled_by(@lines.size, index => index)
+    .filter(index => @lines[index].tower == tower and @lines[index].block.has(spot))
+    .sorted_by(index => (-@lines[index].block.length, @lines[index].kind is :route(_)))
+  for index in matching {
+    :route(via) = @lines[index].kind else return index
+    if @is_linked(tower, via) and @down != (tower, via) and @down != (via, tower) { return index }
   }
 
   none
@@ -149,20 +214,25 @@ fn World.report_customer(self, index: Int, edit report: Text, edit verdicts: Lis
   ) else panic("each family has a gateway")
   gateway = @lines[goal]
   back = @walk(customer.tower, gateway.block.spot, goal)
-  spots = List.filled_by(customer.block.size(), i => Spot { ..first, number: first.number + i })
-  outs = spots.map(spot => @walk(gateway.tower, spot, index))
-  report.add("c{index}: {customer.block.masked()} at t{customer.tower}\n")
-  var start = 0
+  pieces = @pieces(customer.block)
+  outs = pieces.map(piece => @walk(gateway.tower, piece.first(), index))
+  var shown = "", start = 0
   for i, out in outs {
     if i + 1 < outs.size and outs[i + 1] == out { continue }
     verdict = verdict_of(out, back)
-    report.add("  {spots[start].text()} - {spots[i].text()}: {verdict}\n")
-    if verdict != "healthy" { report.add("    out:  {out}\n    back: {back}\n") }
+    title = "  {pieces[start].first().text()} - {pieces[i].last().text()}: {verdict}\n"
+    if verdict != "healthy" {
+      shown.add("{title}    out:  {out}\n    back: {back}\n")
+    } else if not @only_faults {
+      shown.add(title)
+    }
+
     verdicts.push(verdict)
     start = i + 1
   }
 
-  report.add("\n")
+  if shown.is_empty() { return }
+  report.add("c{index}: {customer.block.masked()} at t{customer.tower}\n{shown}\n")
 }
 
 fn counted(count: Int, noun: Str) -> Text { "{count} {noun}{if count == 1 { "" } else { "s" }}" }
@@ -188,16 +258,47 @@ fn World.expected(self) -> CommandResult {
 }
 
 test "the report matches the model's" (seed: u64) with scenarios {
-  world = random_world(seed)
-  arguments = if world.down is some((a, b)) { "- --down t{a},t{b}" } else { "-" }
+  set_time_limit(120s)
   scenarios.run(main.main, autostart: false, () => {
-    expect run_command(arguments, input: world.file().0) == world.expected()
+    for region in Region.all {
+      world = random_world(seed, region)
+      var arguments = if world.only_faults { "- --faults" } else { "-" }
+      if world.down is some((a, b)) { arguments.add(" --down t{a},t{b}") }
+      expect run_command(arguments, input: world.file().0) == world.expected()
+    }
   })
 }
 
-test "the random networks have every kind of result" {
-  reports = List.filled_by(50, seed => random_world(u64(seed)).expected().stdout)
+test "the random networks have every kind of result, in every region" {
+  region = each(Region.all)
+  reports = List.filled_by(50, seed => random_world(u64(seed), region).expected().stdout)
   for words in [": healthy", ": loops", ": vanishes", ": no way back", "by c", "by the gateway"] {
     expect reports.count(report => report.contains(words)) >= 5
+  }
+}
+
+test "the random networks have default routes, and reach both ends and the middle" {
+  worlds = List.filled_by(60, seed => random_world(u64(seed), Region.all[seed % Region.all.size]))
+  expect worlds.count(world => world.file().0.contains("/0 via")) >= 10
+  expect worlds.count(world => world.only_faults) >= 10
+
+  outcomes = worlds.map(world => world.expected())
+  for words in [
+    "  0.0.0.0 - ",
+    "  :: - ",
+    " - 255.255.255.255:",
+    " - ffff:ffff:",
+    " - 128.",
+    " - 8000:",
+  ] {
+    expect outcomes.count(outcome => outcome.stdout.contains(words)) >= 2
+  }
+
+  for code in [u8(0), 1] {
+    expect outcomes.any(outcome => {
+      outcome.exit_code == code
+        and outcome.stdout.contains(": healthy")
+        and outcome.stdout.contains(" 0 flags")
+    })
   }
 }

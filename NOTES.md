@@ -28,6 +28,7 @@
 - An IPv4-mapped prefix, such as `::ffff:10.0.0.0/120`, is IPv6, and never matches IPv4 traffic.
 - The first line that can't be read stops the run, with no report. So does a tower that's unknown or declared twice, a
   second gateway for a family, or a customer whose family has none.
+- A line ends with LF or CR LF. One with a CR in its middle is refused, even in a comment, since that could hide a route.
 - A prefix needs its length, even if that's /32. An address can't have a zone.
 - A tower's name is one word with no comma, and its case matters. `#` starts a comment anywhere, even in a customer's name.
 - A link that's written twice is one link, and `--down` takes it down in both directions.

@@ -21,6 +21,13 @@ pub fn parse(text: Str) -> Parsed {
 
   for index, line in lines {
     parser.line = index + 1
+
+    // An editor may show what follows as a line of its own, but here it would be lost in a comment
+    // or a customer's name.
+    if line.trim().has('\r') {
+      fail parser.bad_line("a line has to end with LF or CR LF, not CR")
+    }
+
     parser.read_line(words_of(line))
   }
 

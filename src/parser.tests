@@ -86,3 +86,10 @@ test refusal {
   "tower a;gateway ::1;tower b;gateway ::2" => "4: there's already an IPv6 gateway"
   "tower a;gateway ::1;customer 1.0.0.0/8 Bo" => "3: there's no IPv4 gateway to trace this block from"
 }
+
+test "a line can't hide behind a lone carriage return" {
+  start = each("# towers", "customer ::/0 Ann")
+  expect refusal("tower a;gateway ::1;{start}\rroute ::1/64 via a")
+    == "3: a line has to end with LF or CR LF, not CR"
+  expect refusal("tower a;gateway ::1;{start}\r\r;\rroute ::1/64 via a\r") == "accepted"
+}

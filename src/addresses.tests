@@ -15,6 +15,11 @@ test described {
   "0.0.0.1/0"           => "0.0.0.0/0 to 255.255.255.255, stray bits"
   "255.255.255.255/32"  => "255.255.255.255/32 to 255.255.255.255"
   "::/0"                => "::/0 to ffff:ffff:ffff:ffff:ffff:ffff:ffff:ffff"
+  "7fff::/1"            => "::/1 to 7fff:ffff:ffff:ffff:ffff:ffff:ffff:ffff, stray bits"
+  "8000::/1"            => "8000::/1 to ffff:ffff:ffff:ffff:ffff:ffff:ffff:ffff"
+  "1:0:0:1::/63"        => "1::/63 to 1::1:ffff:ffff:ffff:ffff, stray bits"
+  "1:0:0:1::1/64"       => "1:0:0:1::/64 to 1::1:ffff:ffff:ffff:ffff, stray bits"
+  "1::8000:0:0:0/65"    => "1::8000:0:0:0/65 to 1::ffff:ffff:ffff:ffff"
   "2001:DB8:0::1/126"   => "2001:db8::/126 to 2001:db8::3, stray bits"
   "::ffff:10.0.0.0/120" => "::ffff:10.0.0.0/120 to ::ffff:10.0.0.255"
   "10.1.2.0"            => "refused"

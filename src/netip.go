@@ -7,17 +7,12 @@ import (
 	"net/netip"
 )
 
-func ParsePrefix(text string) (Masked, error) {
+func ParsePrefix(text string) (Slashed, error) {
 	prefix, err := netip.ParsePrefix(text)
 	if err != nil {
-		return Masked{}, err
+		return Slashed{}, err
 	}
-	masked := prefix.Masked()
-	return Masked{
-		First:       bitsOf(masked.Addr()),
-		Length:      uint8(masked.Bits()),
-		HadHostBits: masked != prefix,
-	}, nil
+	return Slashed{Address: bitsOf(prefix.Addr()), Length: uint8(prefix.Bits())}, nil
 }
 
 func ParseAddress(text string) (Bits, error) {

@@ -6,12 +6,12 @@ import glue
 pub data Bits { is_ipv6: Bool, high: u64, low: u64 }
   where is_ipv6 or (high == 0 and low <= 0xffff_ffff)
 
-// A prefix with its host bits cleared, and whether any of them were set as it was written.
-pub data Masked { first: Bits, length: u8, had_host_bits: Bool }
-  where length <= if first.is_ipv6 { 128 } else { 32 }
+// What's on each side of a prefix's slash. Any stray host bits are still set.
+pub data Slashed { address: Bits, length: u8 }
+  where length <= if address.is_ipv6 { 128 } else { 32 }
 
 pub port Netip {
-  parse_prefix(text: Str) readonly -> Masked fails glue.LibraryError
+  parse_prefix(text: Str) readonly -> Slashed fails glue.LibraryError
   parse_address(text: Str) readonly -> Bits fails glue.LibraryError
   format_address(address: Bits) readonly -> Text
 }

@@ -44,6 +44,7 @@ spec fn is_sound(network: Network, down: Link?, id: CustomerId, finding: Finding
     and every range in finding.ranges {
       rules.stays_on_air(network, down, range.outward)
         and (range.verdict == :healthy) == rules.both_arrive(id, range.outward, finding.back)
+        and rules.deserves(id, range.outward, finding.back, range.verdict)
     }
 }
 

@@ -2,7 +2,7 @@
 // that it judges.
 
 import ./addresses { Family, Position, Prefix }
-import ./audit { Finding, Range }
+import ./audit { Finding, Range, Verdict }
 import ./network { CustomerId, Link, Network, Route, Target, TowerId }
 import ./tracer { Trail }
 
@@ -71,7 +71,7 @@ pub spec fn sends(
 }
 
 // Traffic for this address that starts at `from` passes just these towers, and ends as the trail
-// says.
+// says. A loop is shown once, as far as the hop that closes it.
 pub spec fn follows(
   network: Network,
   down: Link?,
@@ -84,6 +84,7 @@ pub spec fn follows(
   if towers.size == 0 { return false }
   last = towers[towers.size - 1]
   towers[0] == from
+    and towers.all_distinct(tower => tower)
     and (every i in 1..towers.size {
       sends(network, down, towers[i - 1], family, position, :neighbor(towers[i]))
     })
@@ -145,9 +146,103 @@ pub spec fn both_arrive(id: CustomerId, outward: Trail, back: Trail) -> Bool {
   outward.ending == :delivered(:customer(id)) and back.ending == :delivered(:gateway)
 }
 
+// The table of verdicts in README.md.
+pub spec fn deserves(id: CustomerId, outward: Trail, back: Trail, verdict: Verdict) -> Bool {
+  reaches_customer = outward.ending == :delivered(:customer(id))
+  match verdict {
+    :healthy => both_arrive(id, outward, back)
+    :loops => outward.ending is :loops_to(_)
+    :vanishes => outward.ending is :no_route | :delivered(_) and not reaches_customer
+    :no_way_back => reaches_customer and back.ending != :delivered(:gateway)
+  }
+}
+
 // The ranges are in order, and none is cut where the outward trail stays the same.
 pub spec fn are_widest(ranges: [Range]) -> Bool {
   every i in 1..ranges.size {
     ranges[i - 1].last + 1 == ranges[i].first and ranges[i - 1].outward != ranges[i].outward
+  }
+}
+
+// A tower has one way to send an address.
+proof fn sends_one_way(
+  network: Network,
+  down: Link?,
+  tower: TowerId,
+  family: Family,
+  position: Position,
+  a: Target?,
+  b: Target?,
+) {
+  require sends(network, down, tower, family, position, a)
+  require sends(network, down, tower, family, position, b)
+  claim a == b
+}
+
+// The rules leave no choice of trail. So an address that could be shown to arrive can't also be
+// shown to loop or vanish, and a trail can't be cut short or padded.
+pub proof fn has_one_trail(
+  network: Network,
+  down: Link?,
+  from: TowerId,
+  family: Family,
+  position: Position,
+  a: Trail,
+  b: Trail,
+) {
+  require follows(network, down, from, family, position, a)
+  require follows(network, down, from, family, position, b)
+  claim a == b
+
+  shorter = min(a.towers.size, b.towers.size)
+  start_alike(network, down, from, family, position, a, b, shorter)
+  sends_one_way(
+    network,
+    down,
+    a.towers[shorter - 1],
+    family,
+    position,
+    hop_after(a, shorter),
+    hop_after(b, shorter),
+  )
+  prove a.towers.size == b.towers.size
+}
+
+// Where the trail goes once it has passed `count` towers.
+spec fn hop_after(trail: Trail, count: Int) -> Target? {
+  if trail.towers.get(count) is some(next) { return :neighbor(next) }
+  match trail.ending {
+    :delivered(host) => :local(host)
+    :no_route => none
+    :loops_to(next) => :neighbor(next)
+  }
+}
+
+proof fn start_alike(
+  network: Network,
+  down: Link?,
+  from: TowerId,
+  family: Family,
+  position: Position,
+  a: Trail,
+  b: Trail,
+  count: Int,
+) {
+  require follows(network, down, from, family, position, a)
+  require follows(network, down, from, family, position, b)
+  require 1 <= count <= min(a.towers.size, b.towers.size)
+  claim every i in 0..count { a.towers[i] == b.towers[i] }
+
+  if count > 1 {
+    start_alike(network, down, from, family, position, a, b, count - 1)
+    sends_one_way(
+      network,
+      down,
+      a.towers[count - 2],
+      family,
+      position,
+      hop_after(a, count - 1),
+      hop_after(b, count - 1),
+    )
   }
 }

@@ -1,5 +1,3 @@
-import ./addresses { Address }
-
 const sample = """
   # Two towers.
   link hill lake
@@ -31,7 +29,9 @@ test "every kind of line is read" {
     ],
     links: Set.of([Link { one_end: 0, other_end: 1 }]),
     customers: [Customer { name: "Lake View School", block, tower: 1 }],
-    gateways: Map.of_pairs([(Family.ipv4, Gateway { tower: 0, address: address("192.0.2.1") })]),
+    gateways: Map.of_pairs([
+      (addresses.Family.ipv4, Gateway { tower: 0, address: address("192.0.2.1") }),
+    ]),
   }
 
   expect parse(text) == Parsed { network: expected, flags: [] }
@@ -49,10 +49,10 @@ test "stray host bits and routes with no link are flagged, in the order of their
     link c b
     """)
 
-  expect parsed.flags.map(flag => "{flag.line}: {flag.message}") == [
-    "3: a has no link to b, so this route is never used",
-    "4: 2001:db8:1::5/48 has stray host bits, and is read as 2001:db8:1::/48",
-    "6: 10.0.0.129/25 has stray host bits, and is read as 10.0.0.128/25",
+  expect parsed.flags == [
+    Flag { line: 3, slip: :no_link(0, 1) },
+    Flag { line: 4, slip: :host_bits("2001:db8:1::5/48", prefix("2001:db8:1::/48")) },
+    Flag { line: 6, slip: :host_bits("10.0.0.129/25", prefix("10.0.0.128/25")) },
   ]
   expect parsed.network.towers[1].routes[0].prefix == prefix("10.0.0.128/25")
 }
@@ -71,6 +71,8 @@ test refusal {
   "tower a;route ::/0 a"                    => "2: expected route PREFIX via TOWER"
   "tower a;customer ::/0"                   => "2: expected customer PREFIX NAME"
   "tower a;gateway"                         => "2: expected gateway ADDRESS"
+  "link a b;towr b"                         => "1: there's no tower named a"
+  "towr b;link a b"                         => "1: expected tower, link, route, customer or gateway"
   "tower a,b"                               => "1: a tower's name can't have a comma"
   "tower a;tower a"                         => "2: there's already a tower named a"
   "tower a;tower b;tower a"                 => "3: there's already a tower named a"

@@ -4,7 +4,7 @@ import printf
 import ./addresses
 import ./audit { Finding, Range, Verdict }
 import ./network { Customer, CustomerId, Host, Link, Network }
-import ./parser { Flag }
+import ./parser { Flag, Slip }
 import ./tracer { Trail }
 
 pub fn render(
@@ -14,7 +14,7 @@ pub fn render(
   findings: [Finding],
   only_faults: Bool,
 ) -> Text {
-  var lines = flags.map(flag => "line {flag.line}: {flag.message}")
+  var lines = flags.map(flag => "line {flag.line}: {explain(network, flag.slip)}")
   if not lines.is_empty() { lines.push("") }
   if down is some(link) {
     (a, b) = (network.towers[link.one_end].name, network.towers[link.other_end].name)
@@ -39,6 +39,17 @@ pub fn render(
 pub fn is_all_clear(flags: [Flag], findings: [Finding]) -> Bool {
   flags.is_empty()
     and findings.all(finding => finding.ranges.all(range => range.verdict == :healthy))
+}
+
+fn explain(network: Network, slip: Slip) -> Text {
+  match slip {
+    :host_bits(text, prefix) =>
+      "{text} has stray host bits, and is read as {addresses.format_prefix(prefix)}"
+    :no_link(tower, neighbor) => {
+      (from, to) = (network.towers[tower].name, network.towers[neighbor].name)
+      "{from} has no link to {to}, so this route is never used"
+    }
+  }
 }
 
 fn heading(network: Network, customer: Customer) -> Text {

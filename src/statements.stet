@@ -1,0 +1,61 @@
+// Reads what each line of a file says, without looking at the others. README.md has the format.
+
+import ./addresses { Address, Written }
+
+// A route and a customer begin with the text of their prefix, for a flag to quote.
+pub type Statement =
+  | blank
+  | tower(name: Str)
+  | link(a: Str, b: Str)
+  | route(text: Str, written: Written, via: Str)
+  | customer(text: Str, written: Written, name: Text)
+  | gateway(Address)
+  | unreadable(why: Text)
+
+// Returns a statement for each line.
+pub fn read(text: Str) -> List<Statement> {
+  var statements = List<Statement>()
+  for line in text.lines() { statements.push(read_line(line)) }
+  statements
+}
+
+fn read_line(line: Str) -> Statement {
+  // An editor may show what follows as a line of its own, but here it would be lost in a comment or
+  // a customer's name.
+  if line.trim().has('\r') {
+    return :unreadable("a line has to end with LF or CR LF, not CR")
+  }
+
+  words = line.cut('#').0.words().list()
+  match words[..] {
+    [] => :blank
+    ["tower", name] => :tower(name)
+    ["link", a, b] => :link(a, b)
+    ["route", text, "via", neighbor] => {
+      written = addresses.parse_prefix(text) else return not_a_prefix(text)
+      :route(text, written, neighbor)
+    }
+    ["customer", text, _, ..] => {
+      written = addresses.parse_prefix(text) else return not_a_prefix(text)
+      :customer(text, written, words[2..].join(" "))
+    }
+    ["gateway", text] => {
+      address = addresses.parse_address(text) else return :unreadable("{text} isn't an IP address")
+      :gateway(address)
+    }
+    [keyword, ..] => :unreadable("expected {form_of(keyword)}")
+  }
+}
+
+fn not_a_prefix(text: Str) -> Statement {
+  :unreadable("{text} isn't a prefix, such as 10.20.0.0/16 or 2001:db8::/32")
+}
+
+table form_of(keyword: Str) -> Str {
+  "tower"    => "tower NAME"
+  "link"     => "link TOWER TOWER"
+  "route"    => "route PREFIX via TOWER"
+  "customer" => "customer PREFIX NAME"
+  "gateway"  => "gateway ADDRESS"
+  else       => "tower, link, route, customer or gateway"
+}

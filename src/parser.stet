@@ -1,6 +1,7 @@
 // Puts a file's statements together into a network, and flags its slips.
 
 import ./addresses { Address, Prefix }
+import ./file_rules as rules
 import ./network { Customer, Gateway, Link, Network, Route, Tower, TowerId }
 import ./statements { Statement }
 
@@ -17,10 +18,26 @@ pub fn parse(text: Str) -> Parsed { assemble(statements.read(text)) }
 
 // This calls no Go, so that a claim can say exactly what it makes of the lines.
 fn assemble(lines: [Statement]) -> Parsed {
+  claim if succeeds { rules.is_network_of(result.network, lines, lines.size) }
+  claim if succeeds {
+    rules.are_flags_of(result.network, lines, lines.size, result.flags)
+  }
+
+  // A file is refused when, and only when, it has a bad line, and the failure names one.
+  claim if succeeds {
+    every at in 0..lines.size { not rules.is_bad(lines, at) }
+  }
+
+  claim if fails BadLine { line, .. } { rules.is_bad(lines, line - 1) }
+
   var parser = Parser.new(lines)
-  for index, line in lines {
-    parser.line = index + 1
-    parser.add(line)
+  for index in 0..lines.size {
+    invariant has_read(parser, lines, index)
+    invariant every at in 0..index {
+      lines[at] is :customer(_, _, _) or not rules.is_bad(lines, at)
+    }
+
+    parser.add(lines, index)
   }
 
   // These need the whole file.
@@ -36,10 +53,43 @@ type Parser {
   towers_started: Size = 0,
 }
 
+// Each name that has a tower line stands for the first tower with that name.
+spec fn has_towers(
+  towers: [Tower],
+  ids: Map<Text, TowerId>,
+  lines: [Statement],
+  count: Int,
+) -> Bool {
+  count <= lines.size
+    and towers.size == rules.towers_before(lines, count)
+    and (every name, id in ids {
+      rules.is_named(towers, id, name) and rules.has_tower_line(lines, count, name)
+    })
+    and every at in 0..count {
+      if lines[at] is :tower(name) {
+        rules.is_named(towers, rules.towers_before(lines, at), name)
+          and ids.get(name) is some(id)
+          and id <= rules.towers_before(lines, at)
+          and (id < rules.towers_before(lines, at)) == rules.has_tower_line(lines, at, name)
+      }
+    }
+}
+
+spec fn has_read(parser: Parser, lines: [Statement], count: Int) -> Bool {
+  has_towers(parser.network.towers, parser.tower_ids, lines, lines.size)
+    and parser.towers_started == rules.towers_before(lines, count)
+    and rules.is_network_of(parser.network, lines, count)
+}
+
 // Declares every tower first, since a line may name one that's further down.
 fn Parser.new(lines: [Statement]) -> Parser {
+  claim has_read(result, lines, 0)
+
   var towers = List<Tower>(), tower_ids = Map<Text, TowerId>()
-  for line in lines {
+  for index, line in lines {
+    invariant has_towers(towers, tower_ids, lines, index)
+    invariant every tower in towers { tower.routes.is_empty() }
+
     :tower(name) = line else continue
     if not tower_ids.has(name) { tower_ids[name] = towers.size }
     towers.push(Tower { name })
@@ -48,8 +98,17 @@ fn Parser.new(lines: [Statement]) -> Parser {
   Parser { network: Network { towers }, tower_ids }
 }
 
-fn Parser.add(edit self, line: Statement) {
-  match line {
+fn Parser.add(edit self, lines: [Statement], index: Size) {
+  proved require index < lines.size, has_read(self, lines, index)
+  claim if succeeds { has_read(self, lines, index + 1) }
+  claim if succeeds {
+    lines[index] is :customer(_, _, _) or not rules.is_bad(lines, index)
+  }
+
+  claim if fails BadLine { line, .. } { line == index + 1 and rules.is_bad(lines, index) }
+
+  @line = index + 1
+  match lines[index] {
     :blank => {}
     :tower(name) => @start_tower(name)
     :link(a, b) => @add_link(a, b)
@@ -119,8 +178,14 @@ fn check_gateways(network: Network, lines: [Statement]) {
 }
 
 fn find_flags(network: Network, tower_ids: Map<Text, TowerId>, lines: [Statement]) -> List<Flag> {
+  proved require has_towers(network.towers, tower_ids, lines, lines.size)
+  claim rules.are_flags_of(network, lines, lines.size, result)
+
   var flags = List<Flag>(), tower = -1
   for index, line in lines {
+    invariant tower == rules.tower_of(lines, index)
+    invariant rules.are_flags_of(network, lines, index, flags)
+
     if line is :tower(_) { tower += 1 }
     if line is :route(text, written, _) | :customer(text, written, _) and written.has_host_bits {
       flags.push(Flag { line: index + 1, slip: :host_bits(text, written.prefix) })

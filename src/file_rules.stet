@@ -1,0 +1,167 @@
+// What a file's statements mean, written out for claims. Nothing here runs, and none of it calls
+// the parser. An `at` is the index of a line, which is one less than its number.
+
+import ./addresses { Family }
+import ./network { Link, Network, Route, Tower }
+import ./parser { Flag }
+import ./routing_rules { is_up }
+import ./statements { Statement }
+
+// Towers and customers are numbered in the order written.
+pub spec fn towers_before(lines: [Statement], at: Int) -> Int {
+  claim 0 <= result <= max(at, 0)
+
+  if not 0 < at <= lines.size { return 0 }
+  towers_before(lines, at - 1) + if lines[at - 1] is :tower(_) { 1 } else { 0 }
+}
+
+pub spec fn customers_before(lines: [Statement], at: Int) -> Int {
+  claim result >= 0
+
+  if not 0 < at <= lines.size { return 0 }
+  customers_before(lines, at - 1) + if lines[at - 1] is :customer(_, _, _) { 1 } else { 0 }
+}
+
+// A line belongs to the nearest tower above it. This is -1 if there's none.
+pub spec fn tower_of(lines: [Statement], at: Int) -> Int { towers_before(lines, at) - 1 }
+
+// A customer's block and a gateway's address count as routes at their tower.
+pub spec fn routes_before(lines: [Statement], at: Int, tower: Int) -> Int {
+  claim result >= 0
+
+  if not 0 < at <= lines.size { return 0 }
+  is_route = lines[at - 1] is :route(_, _, _) | :customer(_, _, _) | :gateway(_)
+  routes_before(lines, at - 1, tower)
+    + if is_route and tower_of(lines, at - 1) == tower { 1 } else { 0 }
+}
+
+pub spec fn is_named(towers: [Tower], tower: Int, name: Str) -> Bool {
+  0 <= tower < towers.size and towers[tower].name == name
+}
+
+// The route is the one that this line asks for.
+pub spec fn is_route_of(towers: [Tower], lines: [Statement], at: Int, route: Route) -> Bool {
+  0 <= at < lines.size and match lines[at] {
+    :route(_, written, via) => route.prefix == written.prefix
+      and route.target is :neighbor(next)
+      and is_named(towers, next, via)
+    :customer(_, written, _) => route.prefix == written.prefix
+      and route.target is :local(:customer(id))
+      and id == customers_before(lines, at)
+    :gateway(address) => route.prefix.family == address.family
+      and route.prefix.first == address.position
+      and route.prefix.last == address.position
+      and route.target == :local(:gateway)
+    else => false
+  }
+}
+
+// The line's route is in its tower's table, in the order written.
+pub spec fn has_route(towers: [Tower], lines: [Statement], at: Int) -> Bool {
+  tower = tower_of(lines, at)
+  place = routes_before(lines, at, tower)
+  0 <= tower < towers.size
+    and place < towers[tower].routes.size
+    and is_route_of(towers, lines, at, towers[tower].routes[place])
+}
+
+pub spec fn is_link_of(towers: [Tower], line: Statement, link: Link) -> Bool {
+  line is :link(a, b) and is_named(towers, link.one_end, a) and is_named(towers, link.other_end, b)
+}
+
+// All that this line says is in the network.
+pub spec fn has_line(network: Network, lines: [Statement], at: Int) -> Bool {
+  0 <= at < lines.size and match lines[at] {
+    :blank => true
+    :tower(name) => is_named(network.towers, towers_before(lines, at), name)
+    :link(_, _) => any link in network.links { is_link_of(network.towers, lines[at], link) }
+    :route(_, _, _) => has_route(network.towers, lines, at)
+    :customer(_, written, name) => has_route(network.towers, lines, at)
+      and network.customers.get(customers_before(lines, at)) is some(customer)
+      and customer.name == name
+      and customer.block == written.prefix
+      and customer.tower == tower_of(lines, at)
+    :gateway(address) => has_route(network.towers, lines, at)
+      and network.gateways.get(address.family) is some(gateway)
+      and gateway.address == address
+      and gateway.tower == tower_of(lines, at)
+    :unreadable(_) => false
+  }
+}
+
+pub spec fn has_gateway_line(lines: [Statement], count: Int, family: Family) -> Bool {
+  count <= lines.size
+    and any at in 0..count { lines[at] is :gateway(address) and address.family == family }
+}
+
+// The network has all that the first `count` lines say, and no other route, customer, link or
+// gateway.
+pub spec fn is_network_of(network: Network, lines: [Statement], count: Int) -> Bool {
+  count <= lines.size
+    and (every at in 0..count { has_line(network, lines, at) })
+    and network.towers.size == towers_before(lines, lines.size)
+    and network.customers.size == customers_before(lines, count)
+    and (every id, tower in network.towers { tower.routes.size == routes_before(lines, count, id) })
+    and (every link in network.links {
+      any at in 0..count { is_link_of(network.towers, lines[at], link) }
+    })
+    and every family, _ in network.gateways { has_gateway_line(lines, count, family) }
+}
+
+pub spec fn has_tower_line(lines: [Statement], count: Int, name: Str) -> Bool {
+  count <= lines.size and any at in 0..count { lines[at] is :tower(declared) and declared == name }
+}
+
+// The reasons that NOTES.md gives to refuse a file.
+pub spec fn is_bad(lines: [Statement], at: Int) -> Bool {
+  0 <= at < lines.size and match lines[at] {
+    :blank => false
+    :tower(name) => name.has(',') or has_tower_line(lines, at, name)
+    :link(a, b) =>
+      a == b or not has_tower_line(lines, lines.size, a) or not has_tower_line(lines, lines.size, b)
+    :route(_, _, via) => tower_of(lines, at) < 0 or not has_tower_line(lines, lines.size, via)
+    :customer(_, written, _) =>
+      tower_of(lines, at) < 0 or not has_gateway_line(lines, lines.size, written.prefix.family)
+    :gateway(address) => tower_of(lines, at) < 0 or has_gateway_line(lines, at, address.family)
+    :unreadable(_) => true
+  }
+}
+
+// The line that the flag names has that very slip.
+pub spec fn is_true_flag(network: Network, lines: [Statement], flag: Flag) -> Bool {
+  at = flag.line - 1
+  0 <= at < lines.size and match flag.slip {
+    :host_bits(quoted, read_as) => lines[at] is :route(text, written, _)
+        | :customer(text, written, _)
+      and written.has_host_bits
+      and quoted == text
+      and read_as == written.prefix
+    :no_link(tower, neighbor) => lines[at] is :route(_, _, via)
+      and tower == tower_of(lines, at)
+      and is_named(network.towers, neighbor, via)
+      and not is_up(network, none, tower, neighbor)
+  }
+}
+
+// Each slip on this line has a flag.
+pub spec fn is_flagged(network: Network, lines: [Statement], at: Int, flags: [Flag]) -> Bool {
+  0 <= at < lines.size
+    and (if lines[at] is :route(_, written, _) | :customer(_, written, _)
+        and written.has_host_bits {
+          any flag in flags { flag.line == at + 1 and flag.slip is :host_bits(_, _) }
+        })
+    and if lines[at] is :route(_, _, via) {
+      (any link in network.links { links_to(network.towers, link, tower_of(lines, at), via) })
+        or any flag in flags { flag.line == at + 1 and flag.slip is :no_link(_, _) }
+    }
+}
+
+spec fn links_to(towers: [Tower], link: Link, tower: Int, name: Str) -> Bool {
+  (link.one_end == tower and is_named(towers, link.other_end, name))
+    or (link.other_end == tower and is_named(towers, link.one_end, name))
+}
+
+pub spec fn are_flags_of(network: Network, lines: [Statement], count: Int, flags: [Flag]) -> Bool {
+  (every flag in flags { is_true_flag(network, lines, flag) })
+    and every at in 0..count { is_flagged(network, lines, at, flags) }
+}

@@ -40,16 +40,29 @@ spec fn is_block(width: Int, first: Int, last: Int, length: Int) -> Bool {
 pub data Written { prefix: Prefix, has_host_bits: Bool }
 
 // This is the address that Go gave as these bits.
-pub spec fn Address.is_spelled(self, bits: Bits) -> Bool {
+spec fn Address.is_spelled(self, bits: Bits) -> Bool {
   (@family == :ipv6) == bits.is_ipv6 and number_at(@position) == (bits.high << 64) + bits.low
 }
 
+// Go was asked about this very text, and this is what its answer means.
+pub spec fn Address.was_read_from(self, text: [u8]) -> Bool {
+  any Netip.parse_address(asked) returned bits { asked == text and @is_spelled(bits) }
+}
+
+pub spec fn Written.was_read_from(self, text: [u8]) -> Bool {
+  any Netip.parse_prefix(asked) returned slashed { asked == text and @is_spelled(slashed) }
+}
+
 pub fn parse_address(text: Str) -> Address? {
+  claim if result is some(address) { address.was_read_from(text) }
+
   bits = Netip.parse_address(text) catch glue.LibraryError(_) { return none }
   address_of(bits)
 }
 
 pub fn parse_prefix(text: Str) -> Written? {
+  claim if result is some(written) { written.was_read_from(text) }
+
   slashed = Netip.parse_prefix(text) catch glue.LibraryError(_) { return none }
   written_of(slashed)
 }
@@ -63,7 +76,7 @@ fn address_of(bits: Bits) -> Address {
 
 // The prefix has the written length and holds the written address. It has stray host bits when any
 // bit after that length is set.
-pub spec fn Written.is_spelled(self, slashed: Slashed) -> Bool {
+spec fn Written.is_spelled(self, slashed: Slashed) -> Bool {
   number = (slashed.address.high << 64) + slashed.address.low
   (@prefix.family == :ipv6) == slashed.address.is_ipv6
     and @prefix.length == slashed.length

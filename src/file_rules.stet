@@ -7,6 +7,32 @@ import ./parser { Flag }
 import ./routing_rules { is_up }
 import ./statements { Statement }
 
+// The statement accounts for every word before the line's comment, or else the line is unreadable,
+// which stops the run. So only a line with no words is passed over.
+pub spec fn says(line: Str, statement: Statement) -> Bool {
+  words = line.cut('#').0.word_list()
+  statement is :unreadable(_)
+    or (not line.trim().has('\r') and match statement {
+      :blank => words.size == 0
+      :tower(name) => words == ["tower", name]
+      :link(a, b) => words == ["link", a, b]
+      :route(text, written, via) =>
+        words == ["route", text, "via", via] and written.was_read_from(text)
+      :customer(text, written, name) => words.size > 2
+        and words[..2] == ["customer", text]
+        and written.was_read_from(text)
+        and name == words[2..].join(" ")
+      :gateway(address) =>
+        words.size == 2 and words[0] == "gateway" and address.was_read_from(words[1])
+      :unreadable(_) => true
+    })
+}
+
+pub spec fn are_statements_of(text: Str, lines: [Statement]) -> Bool {
+  written = text.lines()
+  lines.size == written.size and every at in 0..lines.size { says(written[at], lines[at]) }
+}
+
 // Towers and customers are numbered in the order written.
 pub spec fn towers_before(lines: [Statement], at: Int) -> Int {
   claim 0 <= result <= max(at, 0)

@@ -14,7 +14,17 @@ pub data Parsed { network: Network, flags: List<Flag> }
 
 pub data BadLine { line: Int, message: Text }
 
-pub fn parse(text: Str) -> Parsed { assemble(statements.read(text)) }
+pub fn parse(text: Str) -> Parsed {
+  claim if succeeds {
+    any statements.read(_) returned lines {
+      rules.are_statements_of(text, lines)
+        and rules.is_network_of(result.network, lines, lines.size)
+        and rules.are_flags_of(result.network, lines, lines.size, result.flags)
+    }
+  }
+
+  assemble(statements.read(text))
+}
 
 // This calls no Go, so that a claim can say exactly what it makes of the lines.
 fn assemble(lines: [Statement]) -> Parsed {

@@ -1,6 +1,7 @@
 // Reads what each line of a file says, without looking at the others. README.md has the format.
 
 import ./addresses { Address, Written }
+import ./file_rules as rules
 
 // A route and a customer begin with the text of their prefix, for a flag to quote.
 pub type Statement =
@@ -14,12 +15,23 @@ pub type Statement =
 
 // Returns a statement for each line.
 pub fn read(text: Str) -> List<Statement> {
+  claim rules.are_statements_of(text, result)
+
+  lines = text.lines()
   var statements = List<Statement>()
-  for line in text.lines() { statements.push(read_line(line)) }
+  for index, line in lines {
+    invariant statements.size == index
+    invariant every at in 0..index { rules.says(lines[at], statements[at]) }
+
+    statements.push(read_line(line))
+  }
+
   statements
 }
 
 fn read_line(line: Str) -> Statement {
+  claim rules.says(line, result)
+
   // An editor may show what follows as a line of its own, but here it would be lost in a comment or
   // a customer's name.
   if line.trim().has('\r') {

@@ -16,7 +16,9 @@ pub data Finding { ranges: List<Range>, back: Trail }
 
 // Returns a finding for each customer, in the same order.
 pub fn audit(network: Network, down: Link?) -> List<Finding> {
+  proved require network.is_traceable()
   claim terminates
+  claim never panics
   claim result.size == network.customers.size
   claim every id, finding in result { is_sound(network, down, id, finding) }
 
@@ -35,7 +37,7 @@ pub fn audit(network: Network, down: Link?) -> List<Finding> {
   findings
 }
 
-spec fn is_sound(network: Network, down: Link?, id: CustomerId, finding: Finding) -> Bool {
+pub spec fn is_sound(network: Network, down: Link?, id: CustomerId, finding: Finding) -> Bool {
   id < network.customers.size
     and rules.covers_once(finding.ranges, network.customers[id].block)
     and rules.are_widest(finding.ranges)
@@ -49,13 +51,13 @@ spec fn is_sound(network: Network, down: Link?, id: CustomerId, finding: Finding
 }
 
 fn audit_customer(tracer: Tracer, id: CustomerId) -> Finding {
-  proved require id < tracer.network.customers.size
+  proved require tracer.network.is_traceable(), id < tracer.network.customers.size
   proved require tracer.network.customers[id].block.family == tracer.family
   claim is_sound(tracer.network, tracer.down, id, result)
 
   customer = tracer.network.customers[id]
-  gateway = tracer.network.gateways.get(tracer.family)
-    else panic("the parser refuses a customer with no gateway")
+  gateway =
+    tracer.network.gateways.get(tracer.family) else panic("a traceable network has this gateway")
   back = tracer.trace(customer.tower, gateway.address.position).trail
   ranges = divide(tracer, gateway.tower, customer.block, id, back)
   Finding { ranges, back }
@@ -118,4 +120,34 @@ fn judge(id: CustomerId, outward: Trail, back: Trail) -> Verdict {
     :delivered(host) if host != :customer(id) => :vanishes
     :delivered(_) => if back.ending == :delivered(:gateway) { :healthy } else { :no_way_back }
   }
+}
+
+// The worst harm would be to call an address healthy when it's cut off. Whatever trail the rules
+// give an address in a healthy range, it ends with that customer, at the customer's own tower, and
+// the replies end at the gateway's.
+pub proof fn healthy_means_reachable(
+  network: Network,
+  down: Link?,
+  id: CustomerId,
+  finding: Finding,
+  range: Range,
+  position: Position,
+  trail: Trail,
+) {
+  require network.is_traceable(), is_sound(network, down, id, finding)
+
+  spec customer = network.customers[id]
+  spec gateway = network.gateways[customer.block.family]
+
+  require finding.ranges.has(range),
+    range.verdict == :healthy,
+    range.first <= position <= range.last
+  require rules.follows(network, down, gateway.tower, customer.block.family, position, trail)
+
+  claim trail.ending == :delivered(:customer(id)), trail.towers.last() == customer.tower
+  claim finding.back.towers.last() == gateway.tower
+
+  rules.has_one_trail(
+    network, down, gateway.tower, customer.block.family, position, trail, range.outward,
+  )
 }

@@ -34,3 +34,31 @@ pub data Network {
 pub fn Network.has_link(self, a: TowerId, b: TowerId) -> Bool {
   @links.has(Link { one_end: a, other_end: b }) or @links.has(Link { one_end: b, other_end: a })
 }
+
+// Every id stands for something, and traffic is only handed to a host at the host's own tower.
+pub spec fn Network.has_true_ids(self) -> Bool {
+  (every link in @links {
+    link.one_end < @towers.size and link.other_end < @towers.size
+  })
+    and (every customer in @customers { customer.tower < @towers.size })
+    and (every family, gateway in @gateways {
+      gateway.tower < @towers.size and gateway.address.family == family
+    })
+    and every id, tower in @towers {
+      every route in tower.routes { @has_true_target(id, route) }
+    }
+}
+
+spec fn Network.has_true_target(self, tower: Int, route: Route) -> Bool {
+  match route.target {
+    :neighbor(next) => next < @towers.size
+    :local(:customer(id)) => id < @customers.size and @customers[id].tower == tower
+    :local(:gateway) =>
+      @gateways.get(route.prefix.family) is some(gateway) and gateway.tower == tower
+  }
+}
+
+// What tracing needs of a network.
+pub spec fn Network.is_traceable(self) -> Bool {
+  @has_true_ids() and every customer in @customers { @gateways.has(customer.block.family) }
+}

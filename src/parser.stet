@@ -15,6 +15,7 @@ pub data Parsed { network: Network, flags: List<Flag> }
 pub data BadLine { line: Int, message: Text }
 
 pub fn parse(text: Str) -> Parsed {
+  claim if succeeds { result.network.is_traceable() }
   claim if succeeds {
     any statements.read(_) returned lines {
       rules.are_statements_of(text, lines)
@@ -28,6 +29,7 @@ pub fn parse(text: Str) -> Parsed {
 
 // This calls no Go, so that a claim can say exactly what it makes of the lines.
 fn assemble(lines: [Statement]) -> Parsed {
+  claim if succeeds { result.network.is_traceable() }
   claim if succeeds { rules.is_network_of(result.network, lines, lines.size) }
   claim if succeeds {
     rules.are_flags_of(result.network, lines, lines.size, result.flags)
@@ -89,6 +91,12 @@ spec fn has_read(parser: Parser, lines: [Statement], count: Int) -> Bool {
   has_towers(parser.network.towers, parser.tower_ids, lines, lines.size)
     and parser.towers_started == rules.towers_before(lines, count)
     and rules.is_network_of(parser.network, lines, count)
+    and parser.network.has_true_ids()
+    and every customer in parser.network.customers {
+      any at in 0..count {
+        lines[at] is :customer(_, written, _) and written.prefix == customer.block
+      }
+    }
 }
 
 // Declares every tower first, since a line may name one that's further down.

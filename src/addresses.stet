@@ -39,14 +39,16 @@ spec fn is_block(width: Int, first: Int, last: Int, length: Int) -> Bool {
 // A prefix as someone wrote it. Any stray host bits are cleared in `prefix`.
 pub data Written { prefix: Prefix, has_host_bits: Bool }
 
-// This is the address that Go gave as these bits.
-spec fn Address.is_spelled(self, bits: Bits) -> Bool {
-  (@family == :ipv6) == bits.is_ipv6 and number_at(@position) == (bits.high << 64) + bits.low
+// Go knows this address by these bits.
+pub spec fn are_bits_of(bits: Bits, family: Family, position: Position) -> Bool {
+  (family == :ipv6) == bits.is_ipv6 and number_at(position) == (bits.high << 64) + bits.low
 }
 
 // Go was asked about this very text, and this is what its answer means.
 pub spec fn Address.was_read_from(self, text: [u8]) -> Bool {
-  any Netip.parse_address(asked) returned bits { asked == text and @is_spelled(bits) }
+  any Netip.parse_address(asked) returned bits {
+    asked == text and are_bits_of(bits, @family, @position)
+  }
 }
 
 pub spec fn Written.was_read_from(self, text: [u8]) -> Bool {
@@ -68,7 +70,7 @@ pub fn parse_prefix(text: Str) -> Written? {
 }
 
 fn address_of(bits: Bits) -> Address {
-  claim result.is_spelled(bits)
+  claim are_bits_of(bits, result.family, result.position)
 
   position = position_of(U128 { high: bits.high, low: bits.low })
   Address { family: if bits.is_ipv6 { :ipv6 } else { :ipv4 }, position }
@@ -192,6 +194,10 @@ proof fn blocks_nest(small: Int, size: Int, large: Int, times: Int, shared: Int)
 }
 
 pub fn format_address(family: Family, position: Position) -> Text {
+  claim any Netip.format_address(bits) returned text {
+    are_bits_of(bits, family, position) and text == result
+  }
+
   number = number_of(position)
   Netip.format_address(Bits { is_ipv6: family == :ipv6, high: number.high, low: number.low })
 }

@@ -49,8 +49,8 @@ fn run(options: Options) -> Bool {
   parsed = read_network(options.file)
   down = options.down.map(ends => find_link(parsed.network, ends))
   findings = audit.audit(parsed.network, down)
-  text = report.render(parsed.network, down, parsed.flags, findings, options.faults)
-  io.with_stdout(add => add(text)) catch e {
+  lines = report.render(parsed.network, down, parsed.flags, findings, options.faults)
+  io.with_stdout(add => for line in lines { add("{line}\n") }) catch e {
     fail Failure.write_failed("the report is incomplete: {e}")
   }
 

@@ -1,39 +1,111 @@
 // Puts the findings into words.
 
 import printf
-import ./addresses
-import ./audit { Finding, Range, Verdict }
+import ./addresses { Family, Position }
+import ./audit { Finding, Verdict }
 import ./network { Customer, CustomerId, Host, Link, Network }
 import ./parser { Flag, Slip }
+import ./report_rules as rules
 import ./tracer { Trail }
 
+// One line of the report. Those that give a verdict stay as data until the end, for the claims.
+pub type Row =
+  | heading(CustomerId)
+  | range(family: Family, first: Position, last: Position, verdict: Verdict)
+  | other(Text)
+
+// Returns the lines of the report.
 pub fn render(
   network: Network,
   down: Link?,
   flags: [Flag],
   findings: [Finding],
   only_faults: Bool,
-) -> Text {
-  var lines = flags.map(flag => "line {flag.line}: {explain(network, flag.slip)}")
-  if not lines.is_empty() { lines.push("") }
+) -> List<Text> {
+  claim any lay_out(_, _, _, _, _) returned rows {
+    rules.shows_findings(rows, network, findings, findings.size, only_faults)
+      and rules.are_lines_of(rows, result)
+  }
+
+  rows = lay_out(network, down, flags, findings, only_faults)
+  var lines = List<Text>()
+  for index, row in rows {
+    invariant lines.size == index
+    invariant every at in 0..index { rules.is_line_of(rows[at], lines[at]) }
+
+    lines.push(line_of(network, row))
+  }
+
+  lines
+}
+
+fn lay_out(
+  network: Network,
+  down: Link?,
+  flags: [Flag],
+  findings: [Finding],
+  only_faults: Bool,
+) -> List<Row> {
+  claim rules.shows_findings(result, network, findings, findings.size, only_faults)
+
+  var rows = flags.map(flag => Row.other("line {flag.line}: {explain(network, flag.slip)}"))
+  if not rows.is_empty() { rows.push(:other("")) }
   if down is some(link) {
     (a, b) = (network.towers[link.one_end].name, network.towers[link.other_end].name)
-    lines.push("The link between {a} and {b} is down.")
-    lines.push("")
+    rows.push(:other("The link between {a} and {b} is down."))
+    rows.push(:other(""))
   }
 
   for id, finding in findings {
-    shown = finding.ranges.filter(range => not only_faults or range.verdict != :healthy)
-    if shown.is_empty() { continue }
-    lines.push(heading(network, network.customers[id]))
-    for range in shown { lines.append(range_lines(network, id, range, finding.back)) }
-    lines.push("")
+    invariant rules.shows_findings(rows, network, findings, id, only_faults)
+
+    rows.append(customer_rows(network, id, finding, only_faults))
   }
 
-  lines.push(summary(flags, findings))
+  rows.push(:other(summary(flags, findings)))
+  rows
+}
+
+fn customer_rows(
+  network: Network,
+  id: CustomerId,
+  finding: Finding,
+  only_faults: Bool,
+) -> List<Row> {
+  claim id < network.customers.size
+  claim rules.verdict_rows(result)
+    == rules.rows_of(id, network.customers[id].block.family, finding, only_faults)
+
+  family = network.customers[id].block.family
+  shown = finding.ranges.filter(range => not only_faults or range.verdict != :healthy)
+  if shown.is_empty() { return [] }
+  var rows: List<Row> = [:heading(id)]
+  for index, range in shown {
+    invariant rules.verdict_rows(rows)
+      == [Row.heading(id)] + rules.range_rows(family, shown[..index])
+
+    rows.push(:range(family, range.first, range.last, range.verdict))
+    if range.verdict == :healthy { continue }
+    rows.push(:other("    out:  {describe(network, range.outward, :customer(id))}"))
+    rows.push(:other("    back: {describe(network, finding.back, :gateway)}"))
+  }
+
+  rows.push(:other(""))
+  rows
+}
+
+fn line_of(network: Network, row: Row) -> Text {
+  claim rules.is_line_of(row, result)
 
   // Names come from the file, and mustn't be able to redraw the terminal.
-  lines.map(line => printf.replace_control_chars(line) + "\n").join("")
+  match row {
+    :heading(id) => printf.replace_control_chars(heading(network, network.customers[id]))
+    :other(text) => printf.replace_control_chars(text)
+    :range(family, first, last, verdict) => {
+      (from, to) = (addresses.format_address(family, first), addresses.format_address(family, last))
+      "  {from} - {to}: {words_for(verdict)}"
+    }
+  }
 }
 
 pub fn is_all_clear(flags: [Flag], findings: [Finding]) -> Bool {
@@ -55,20 +127,6 @@ fn explain(network: Network, slip: Slip) -> Text {
 fn heading(network: Network, customer: Customer) -> Text {
   tower = network.towers[customer.tower].name
   "{customer.name}: {addresses.format_prefix(customer.block)} at {tower}"
-}
-
-fn range_lines(network: Network, id: CustomerId, range: Range, back: Trail) -> List<Text> {
-  family = network.customers[id].block.family
-  first = addresses.format_address(family, range.first)
-  last = addresses.format_address(family, range.last)
-  title = "  {first} - {last}: {words_for(range.verdict)}"
-  if range.verdict == :healthy { return [title] }
-
-  [
-    title,
-    "    out:  {describe(network, range.outward, :customer(id))}",
-    "    back: {describe(network, back, :gateway)}",
-  ]
 }
 
 table words_for(verdict: Verdict) -> Str {

@@ -1,0 +1,67 @@
+// What the report has to say, written out for claims. Nothing here runs, and none of it calls the
+// code that words the report.
+
+import ./addresses { Family }
+import ./audit { Finding, Range }
+import ./netip { Netip }
+import ./network { CustomerId, Network }
+import ./report { Row }
+
+pub spec fn verdict_rows(rows: [Row]) -> [Row] { rows.filter(row => row is not :other(_)) }
+
+pub spec fn range_rows(family: Family, ranges: [Range]) -> [Row] {
+  ranges.map(range => Row.range(family, range.first, range.last, range.verdict))
+}
+
+// A customer's heading, and then its ranges. Only a healthy range is ever left out.
+pub spec fn rows_of(id: CustomerId, family: Family, finding: Finding, only_faults: Bool) -> [Row] {
+  shown = finding.ranges.filter(range => not (only_faults and range.verdict == :healthy))
+  if shown.is_empty() { [] } else { [Row.heading(id)] + range_rows(family, shown) }
+}
+
+spec fn rows_before(network: Network, findings: [Finding], count: Int, only_faults: Bool) -> [Row] {
+  if not (0 < count <= findings.size and count <= network.customers.size) { return [] }
+  id = count - 1
+  rows_before(network, findings, id, only_faults)
+    + rows_of(id, network.customers[id].block.family, findings[id], only_faults)
+}
+
+// The headings and ranges are those of the first `count` findings, once each and in order.
+pub spec fn shows_findings(
+  rows: [Row],
+  network: Network,
+  findings: [Finding],
+  count: Int,
+  only_faults: Bool,
+) -> Bool {
+  count <= network.customers.size
+    and verdict_rows(rows) == rows_before(network, findings, count, only_faults)
+}
+
+// A range's line has its two ends as Go printed them, and its verdict in README.md's words. No
+// other line has a line break or an escape that could forge one.
+pub spec fn is_line_of(row: Row, line: Text) -> Bool {
+  match row {
+    :range(family, first, last, verdict) => any Netip.format_address(low) returned from {
+      any Netip.format_address(high) returned to {
+        addresses.are_bits_of(low, family, first)
+          and addresses.are_bits_of(high, family, last)
+          and line == "  {from} - {to}: {word_for(verdict)}"
+      }
+    }
+    else => every byte in line.bytes { byte >= ' ' }
+  }
+}
+
+spec fn word_for(verdict: audit.Verdict) -> Str {
+  match verdict {
+    :healthy => "healthy"
+    :loops => "loops"
+    :vanishes => "vanishes"
+    :no_way_back => "no way back"
+  }
+}
+
+pub spec fn are_lines_of(rows: [Row], lines: [Text]) -> Bool {
+  lines.size == rows.size and every at in 0..rows.size { is_line_of(rows[at], lines[at]) }
+}

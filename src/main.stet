@@ -10,6 +10,8 @@ import ./audit
 import ./network { Link, Network, TowerId }
 import ./parser
 import ./report
+import ./report_rules
+import ./routing_rules
 
 // Traces each customer's addresses from the gateway and back, through the towers' static routes.
 data Options {
@@ -23,12 +25,29 @@ Options is cli.Cli { file as "FILE", down as "--down A,B" }
 type Failure = bad_input(Text) | write_failed(Text)
 
 fn read_network(file: cli.FileOrDash) -> parser.Parsed {
+  // All that was read is parsed.
+  claim if succeeds {
+    any io.Reader.read_all(_, _) returned bytes {
+      any parser.parse(text) returned parsed { text.bytes == bytes and identical(parsed, result) }
+    }
+  }
+
   bytes = io.reader_or_stdin(file.path()).read_all() catch e { fail Failure.bad_input("{e}") }
   text = bytes.utf8() else fail Failure.bad_input("the file isn't UTF-8 text")
   parser.parse(text) catch e { fail Failure.bad_input("line {e.line}: {e.message}") }
 }
 
+// The link is up until it's taken down, and `ends` is its towers' names with a comma between.
+spec fn is_link_named(network: Network, link: Link, ends: Str) -> Bool {
+  link.one_end < network.towers.size
+    and link.other_end < network.towers.size
+    and routing_rules.is_up(network, none, link.one_end, link.other_end)
+    and ends.parts(',') == [network.towers[link.one_end].name, network.towers[link.other_end].name]
+}
+
 fn find_link(network: Network, ends: Str) -> Link {
+  claim if succeeds { is_link_named(network, result, ends) }
+
   [a, b] =
     ends.split(',').list()[..] else fail Failure.bad_input("--down: expected two towers, as in A,B")
   link = Link { one_end: find_tower(network, a), other_end: find_tower(network, b) }
@@ -44,16 +63,45 @@ fn find_tower(network: Network, name: Str) -> TowerId {
     else fail Failure.bad_input("--down: there's no tower named {name}")
 }
 
+fn print_lines(lines: [Text]) fails io.Error {
+  claim if succeeds { io.printed() == joined(lines) }
+
+  io.with_stdout(add => for line in lines { add("{line}\n") })
+}
+
+spec fn joined(lines: [Text]) -> [u8] { lines.flat_map(line => "{line}\n".bytes) }
+
+// The network that was read was audited as the options ask, the report of those findings is all
+// that was printed, and `is_all_clear` says whether they have no flag and no fault.
+spec fn has_reported(options: Options, is_all_clear: Bool) -> Bool {
+  any read_network(_) returned parsed {
+    any audit.audit(audited, down) returned findings {
+      identical(audited, parsed.network)
+        and (match options.down {
+          none => down is none
+          some(ends) => down is some(link) and is_link_named(audited, link, ends)
+        })
+        and is_all_clear == report_rules.is_faultless(parsed.flags, findings)
+        and any report.render(network, _, flags, shown, only_faults) returned lines {
+          identical(network, audited)
+            and flags == parsed.flags
+            and shown == findings
+            and only_faults == options.faults
+            and io.printed() == joined(lines)
+        }
+    }
+  }
+}
+
 // Returns true if nothing is wrong with the network.
 fn run(options: Options) -> Bool {
+  claim if succeeds { has_reported(options, result) }
+
   parsed = read_network(options.file)
   down = options.down.map(ends => find_link(parsed.network, ends))
   findings = audit.audit(parsed.network, down)
   lines = report.render(parsed.network, down, parsed.flags, findings, options.faults)
-  io.with_stdout(add => for line in lines { add("{line}\n") }) catch e {
-    fail Failure.write_failed("the report is incomplete: {e}")
-  }
-
+  print_lines(lines) catch e { fail Failure.write_failed("the report is incomplete: {e}") }
   report.is_all_clear(parsed.flags, findings)
 }
 
@@ -62,6 +110,16 @@ fn report_error(exit_code: u8, message: Str) -> u8 {
 }
 
 fn main() -> u8 {
+  // Apart from --help and a refused command line, 0 and 1 come only after a whole report, and 0
+  // means that it has no flag and no fault.
+  claim if result <= 1 {
+    cli.read<Options> failed _ or any cli.read<Options>(_, _, _, _, _) returned options {
+      has_reported(options, result == 0)
+    }
+  }
+
+  claim if run returned _ { result <= 1 }
+
   options = cli.read<Options>("towertrace", reject_repeats: true) catch e { return cli.report(e) }
   is_all_clear = run(options) catch failure {
     return match failure {

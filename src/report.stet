@@ -109,6 +109,8 @@ fn line_of(network: Network, row: Row) -> Text {
 }
 
 pub fn is_all_clear(flags: [Flag], findings: [Finding]) -> Bool {
+  claim result == rules.is_faultless(flags, findings)
+
   flags.is_empty()
     and findings.all(finding => finding.ranges.all(range => range.verdict == :healthy))
 }

@@ -5,6 +5,7 @@ import ./addresses { Family }
 import ./audit { Finding, Range }
 import ./netip { Netip }
 import ./network { CustomerId, Network }
+import ./parser { Flag }
 import ./report { Row }
 
 pub spec fn verdict_rows(rows: [Row]) -> [Row] { rows.filter(row => row is not :other(_)) }
@@ -64,4 +65,10 @@ spec fn word_for(verdict: audit.Verdict) -> Str {
 
 pub spec fn are_lines_of(rows: [Row], lines: [Text]) -> Bool {
   lines.size == rows.size and every at in 0..rows.size { is_line_of(rows[at], lines[at]) }
+}
+
+pub spec fn is_faultless(flags: [Flag], findings: [Finding]) -> Bool {
+  flags.size == 0 and every finding in findings {
+    every range in finding.ranges { range.verdict == :healthy }
+  }
 }

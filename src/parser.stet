@@ -29,6 +29,7 @@ pub fn parse(text: Str) -> Parsed {
 
 // This calls no Go, so that a claim can say exactly what it makes of the lines.
 fn assemble(lines: [Statement]) -> Parsed {
+  claim never panics
   claim if succeeds { result.network.is_traceable() }
   claim if succeeds { rules.is_network_of(result.network, lines, lines.size) }
   claim if succeeds {

@@ -72,6 +72,8 @@ test "a name can't send commands to the terminal" with scenarios {
   with_tool(() => {
     report = run_command("-", input: "{one_tower}customer 10.0.0.0/8 A\u{1b}[2J").stdout
     expect report.starts_with("A\u{fffd}[2J: 10.0.0.0/8 at a\n")
+    flagged = run_command("-", input: "tower a\u{1b}\nroute ::/0 via a\u{1b}").stdout
+    expect flagged.starts_with("line 2: a\u{fffd} has no link to a\u{fffd}, ")
     expect not run_command("-", input: "link a\u{1b}[2J b").stderr.has(0x1b)
   })
 }

@@ -8,8 +8,9 @@ import ./parser { Flag, Slip }
 import ./report_rules as rules
 import ./tracer { Trail }
 
-// One line of the report. Those that give a verdict stay as data until the end, for the claims.
+// One line of the report. Those that claims are about stay as data until the end.
 pub type Row =
+  | flag(Flag)
   | heading(CustomerId)
   | range(family: Family, first: Position, last: Position, verdict: Verdict)
   | other(Text)
@@ -23,7 +24,7 @@ pub fn render(
   only_faults: Bool,
 ) -> List<Text> {
   claim any lay_out(_, _, _, _, _) returned rows {
-    rules.shows_findings(rows, network, findings, findings.size, only_faults)
+    rules.shows_findings(rows, network, flags, findings, findings.size, only_faults)
       and rules.are_lines_of(rows, result)
   }
 
@@ -46,9 +47,9 @@ fn lay_out(
   findings: [Finding],
   only_faults: Bool,
 ) -> List<Row> {
-  claim rules.shows_findings(result, network, findings, findings.size, only_faults)
+  claim rules.shows_findings(result, network, flags, findings, findings.size, only_faults)
 
-  var rows = flags.map(flag => Row.other("line {flag.line}: {explain(network, flag.slip)}"))
+  var rows = flags.map(flag => Row.flag(flag))
   if not rows.is_empty() { rows.push(:other("")) }
   if down is some(link) {
     (a, b) = (network.towers[link.one_end].name, network.towers[link.other_end].name)
@@ -57,7 +58,7 @@ fn lay_out(
   }
 
   for id, finding in findings {
-    invariant rules.shows_findings(rows, network, findings, id, only_faults)
+    invariant rules.shows_findings(rows, network, flags, findings, id, only_faults)
 
     rows.append(customer_rows(network, id, finding, only_faults))
   }
@@ -73,7 +74,7 @@ fn customer_rows(
   only_faults: Bool,
 ) -> List<Row> {
   claim id < network.customers.size
-  claim rules.verdict_rows(result)
+  claim rules.claimed_rows(result)
     == rules.rows_of(id, network.customers[id].block.family, finding, only_faults)
 
   family = network.customers[id].block.family
@@ -81,7 +82,7 @@ fn customer_rows(
   if shown.is_empty() { return [] }
   var rows: List<Row> = [:heading(id)]
   for index, range in shown {
-    invariant rules.verdict_rows(rows)
+    invariant rules.claimed_rows(rows)
       == [Row.heading(id)] + rules.range_rows(family, shown[..index])
 
     rows.push(:range(family, range.first, range.last, range.verdict))
@@ -99,6 +100,7 @@ fn line_of(network: Network, row: Row) -> Text {
 
   // Names come from the file, and mustn't be able to redraw the terminal.
   match row {
+    :flag(flag) => "line {flag.line}: {printf.replace_control_chars(explain(network, flag.slip))}"
     :heading(id) => printf.replace_control_chars(heading(network, network.customers[id]))
     :other(text) => printf.replace_control_chars(text)
     :range(family, first, last, verdict) => {

@@ -2,13 +2,13 @@
 // code that words the report.
 
 import ./addresses { Family }
-import ./audit { Finding, Range }
+import ./audit { Finding, Range, Verdict }
 import ./netip { Netip }
 import ./network { CustomerId, Network }
 import ./parser { Flag }
 import ./report { Row }
 
-pub spec fn verdict_rows(rows: [Row]) -> [Row] { rows.filter(row => row is not :other(_)) }
+pub spec fn claimed_rows(rows: [Row]) -> [Row] { rows.filter(row => row is not :other(_)) }
 
 pub spec fn range_rows(family: Family, ranges: [Range]) -> [Row] {
   ranges.map(range => Row.range(family, range.first, range.last, range.verdict))
@@ -27,16 +27,19 @@ spec fn rows_before(network: Network, findings: [Finding], count: Int, only_faul
     + rows_of(id, network.customers[id].block.family, findings[id], only_faults)
 }
 
-// The headings and ranges are those of the first `count` findings, once each and in order.
+// Every flag comes first, and then the headings and ranges of the first `count` findings, once each
+// and in order.
 pub spec fn shows_findings(
   rows: [Row],
   network: Network,
+  flags: [Flag],
   findings: [Finding],
   count: Int,
   only_faults: Bool,
 ) -> Bool {
   count <= network.customers.size
-    and verdict_rows(rows) == rows_before(network, findings, count, only_faults)
+    and claimed_rows(rows)
+      == flags.map(flag => Row.flag(flag)) + rows_before(network, findings, count, only_faults)
 }
 
 // A range's line has its two ends as Go printed them, and its verdict in README.md's words. No
@@ -50,11 +53,16 @@ pub spec fn is_line_of(row: Row, line: Text) -> Bool {
           and line == "  {from} - {to}: {word_for(verdict)}"
       }
     }
-    else => every byte in line.bytes { byte >= ' ' }
+    :flag(flag) => line.starts_with("line {flag.line}: ") and is_plain(line)
+    :heading(_) | :other(_) => is_plain(line)
   }
 }
 
-spec fn word_for(verdict: audit.Verdict) -> Str {
+spec fn is_plain(line: Text) -> Bool {
+  every byte in line.bytes { byte >= ' ' }
+}
+
+spec fn word_for(verdict: Verdict) -> Str {
   match verdict {
     :healthy => "healthy"
     :loops => "loops"

@@ -110,7 +110,7 @@ fn Address.masked(self, length: u8) -> Prefix {
 
 fn clear_low_bits(number: U128, count: Int) -> U128 {
   require 0 <= count <= 128
-  claim result.value() == number.value() - number.value() % (1 << count) by { cases count }
+  claim result.value() == number.value() - number.value() % (1 << count)
 
   if count == 128 { return u128.zero }
   if count >= 64 {
@@ -133,10 +133,6 @@ proof fn block_fits(width: Int, number: Int, length: Int) {
   spec size = 1 << (width - length)
   spec first = number - number % size
   claim is_block(width, first, first + size - 1, length), first + size <= 1 << width
-
-  shift_of_sum(width - length, length)
-  division_is_unique(first, size, number / size, 0)
-  blocks_nest(first, size, 0, 1 << length, number)
 }
 
 // The prefix that holds only this address.
@@ -163,8 +159,6 @@ pub proof fn longer_is_inside(long: Prefix, short: Prefix, position: Position) {
   claim (long.length == short.length) == (long.first == short.first and long.last == short.last)
 
   width = long.family.width
-  prove long.length <= width
-  shift_of_sum(width - long.length, long.length - short.length)
   blocks_nest(
     number_at(long.first),
     1 << (width - long.length),
@@ -186,11 +180,11 @@ proof fn blocks_nest(small: Int, size: Int, large: Int, times: Int, shared: Int)
   require small <= shared < small + size, large <= shared < large + size * times
   claim large <= small, small + size <= large + size * times
 
-  a = small / size
-  b = large / (size * times) * times
-  prove small == a * size, large == b * size
-  prove b <= a
-  prove a + 1 <= b + times
+  // Counted in small blocks, both start at whole numbers.
+  small_start = small / size
+  large_start = large / (size * times) * times
+  prove small == small_start * size, large == large_start * size
+  prove large_start <= small_start < large_start + times
 }
 
 pub fn format_address(family: Family, position: Position) -> Text {

@@ -107,7 +107,6 @@ fn Parser.new(lines: [Statement]) -> Parser {
   var towers = List<Tower>(), tower_ids = Map<Text, TowerId>()
   for index, line in lines {
     invariant has_towers(towers, tower_ids, lines, index)
-    invariant every tower in towers { tower.routes.is_empty() }
 
     :tower(name) = line else continue
     if not tower_ids.has(name) { tower_ids[name] = towers.size }

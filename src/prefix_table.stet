@@ -63,8 +63,9 @@ pub fn PrefixTable.new(routes: [Route], usable: [Bool]) -> PrefixTable {
   starts = cell_starts(routes)
   var winners = List<Size?>.filled(starts.size, none)
   for index in 0..routes.size {
-    // Each cell has the best of the routes offered so far.
     invariant winners.size == starts.size
+
+    // Each cell has the best of the routes offered so far.
     invariant every cell in 0..starts.size {
       is_best(routes, usable, index, starts[cell], winners[cell])
     }
@@ -139,5 +140,22 @@ pub fn PrefixTable.find(self, position: Position) -> Match {
 
   next = @starts.partition_point(start => start <= position)
   last = if next < @starts.size { @starts[next] - 1 } else { i128.max_value() }
+
+  // No prefix has an edge inside the cell, so each holds all of it or none of it.
+  prove every route in @routes { is_all_or_none(route, @starts[next - 1], last) } by {
+    no_edge_inside(@starts, route, next, last)
+  }
+
   Match { winner: @winners[next - 1], last }
+}
+
+spec fn is_all_or_none(route: Route, first: Int, last: Int) -> Bool {
+  (route.prefix.first <= first or route.prefix.first > last)
+    and (route.prefix.last < first or route.prefix.last >= last)
+}
+
+proof fn no_edge_inside(starts: [Position], route: Route, next: Int, last: Position) {
+  require starts.is_sorted(), has_edges(starts, route), 0 < next <= starts.size
+  require next == starts.size or last < starts[next]
+  claim is_all_or_none(route, starts[next - 1], last)
 }

@@ -205,7 +205,6 @@ pub proof fn has_one_trail(
     hop_after(a, shorter),
     hop_after(b, shorter),
   )
-  prove a.towers.size == b.towers.size
 }
 
 // Where the trail goes once it has passed `count` towers.
@@ -218,6 +217,7 @@ spec fn hop_after(trail: Trail, count: Int) -> Target? {
   }
 }
 
+// Two trails for one address agree on their first `count` towers.
 proof fn start_alike(
   network: Network,
   down: Link?,
@@ -235,14 +235,5 @@ proof fn start_alike(
 
   if count > 1 {
     start_alike(network, down, from, family, position, a, b, count - 1)
-    sends_one_way(
-      network,
-      down,
-      a.towers[count - 2],
-      family,
-      position,
-      hop_after(a, count - 1),
-      hop_after(b, count - 1),
-    )
   }
 }

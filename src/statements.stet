@@ -17,15 +17,8 @@ pub type Statement =
 pub fn read(text: Str) -> List<Statement> {
   claim rules.are_statements_of(text, result)
 
-  lines = text.lines()
   var statements = List<Statement>()
-  for index, line in lines {
-    invariant statements.size == index
-    invariant every at in 0..index { rules.says(lines[at], statements[at]) }
-
-    statements.push(read_line(line))
-  }
-
+  for line in text.lines() { statements.push(read_line(line)) }
   statements
 }
 

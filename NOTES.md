@@ -18,6 +18,9 @@
 4. The path shown for a range is the path of every address in it, and not just of the first.
 5. No path crosses the link that's down, or a link that doesn't exist.
 6. Every prefix with stray host bits is flagged, and no line that can't be read is skipped.
+7. Every route and customer in the file is in the network that's traced.
+8. A range's verdict is the one that README.md's table gives it, and a loop is shown once.
+9. A report exits with 0 only if it has no flag, and every range is healthy.
 
 ## Other rules
 - A customer's block and a gateway's address count as routes at their tower, so a longer route there takes traffic away.
@@ -28,6 +31,7 @@
 - An IPv4-mapped prefix, such as `::ffff:10.0.0.0/120`, is IPv6, and never matches IPv4 traffic.
 - The first line that can't be read stops the run, with no report. So does a tower that's unknown or declared twice, a
   second gateway for a family, or a customer whose family has none.
+- A link from a tower to itself is refused, and so is a route, a customer or a gateway above the first `tower` line.
 - A line ends with LF or CR LF. One with a CR in its middle is refused, even in a comment, since that could hide a route.
 - A prefix needs its length, even if that's /32. An address can't have a zone.
 - A tower's name is one word with no comma, and its case matters. `#` starts a comment anywhere, even in a customer's name.

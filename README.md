@@ -46,18 +46,44 @@ There's one `gateway` for IPv4 customers, and one for IPv6. A `link` may be anyw
 same prefix is a backup. A prefix with stray host bits is flagged, and so is a route to a tower that there's no link to.
 
 ## What's proved, and what's tested
-These are proved of the findings, for any network once it has been read, with any link down or none. The rules are
-written out in src/routing_rules.stet, and claimed of `audit` in src/audit.stet.
+The proofs run from the text of the file to the lines that are printed, with any link down or none. They take Go's word
+for which address and length a text spells, and for how an address is printed.
+
+**Reading the file** (src/file_rules.stet, claimed in src/statements.stet and src/parser.stet; src/addresses.stet)
+- A line is passed over only if it has no words before its comment. Any other is read as its words say, or stops the run.
+- Every tower, link, route, customer and gateway in the file is in the network that's traced, and nothing else is. Each
+  tower has its routes in the order written.
+- A prefix holds exactly the addresses that begin with its first bits, as many as its length says. So of two that match an
+  address, the longer lies inside the shorter.
+- Every prefix with stray host bits is flagged, and so is every route to a tower that there's no link to. No flag is false.
+- A file whose lines can each be read is refused only for a reason in NOTES.md, and always for those. That a well-formed
+  line can be read is only tested.
+
+**Tracing** (src/routing_rules.stet, claimed of `audit` in src/audit.stet)
 - At each tower of each path, the longest matching usable prefix decides the next hop.
 - The ranges cover each customer block exactly once, in order, and two ranges in a row never have the same outward path.
-- A range is healthy when, and only when, the outward path reaches that customer and the return path reaches the gateway.
-- Every address in a range takes the outward path that's given for the range.
+- Each range has the verdict that the table above gives it. So it's healthy when, and only when, the outward path reaches
+  that customer and the return path reaches the gateway, each at its own tower.
+- Every address in a range takes the outward path that's given for the range, and the rules allow it no other.
+- No path has a tower twice, apart from the hop that closes a loop.
 - No path crosses the link that's down, or a link that doesn't exist.
-- Tracing never runs forever. That it never panics is only tested.
+- Tracing never runs forever. Neither it nor putting the lines together into a network ever panics.
 
-Only tested: reading the file and `--down`, the Go code, turning a prefix into its first and last address, the flags, which
-of the three faults a range is given, printing the report, and the exit code. The main test compares the whole output, on
-random networks, with a model that traces one address at a time. test/large.sh runs 1,023 towers with 460,000 routes, which
-takes about 2 seconds and 220 MB.
+**The report** (src/report_rules.stet, claimed in src/report.stet and src/main.stet)
+- Every flag gets a line that starts with its line number.
+- Every range gets one line, in order, with its first and last address and the word for its verdict. `--faults` leaves out
+  the healthy ones, and no others.
+- Once the command line is accepted, the exit code is 0 or 1 only if the whole report was written. It's 0 if no line is
+  flagged and every range is healthy, and 1 if not.
+- The link that's taken down is the one that `--down` names.
 
-Checked at run time: that Go's addresses and prefix lengths fit their family.
+**Only tested:** the Go code; that an IPv4 address has 32 bits and an IPv6 one 128; reading the command line and opening
+the file; the words of the headings, the `out:` and `back:` lines, the flags and the messages; the counts on the last line;
+the order of the flags, and that none is given twice; which bad line is named if there are several; which failures exit
+with 2 and which with 3; and that splitting the lines and wording the report don't panic.
+
+The main test, in src/model.tests, compares the whole output and the exit code with a plain model's. Its random networks
+lie all over the address space, and have default routes, short prefixes, `--down` and `--faults`. test/large.sh runs 1,023
+towers with 460,000 routes, which takes a few seconds and 220 MB.
+
+**Checked at run time:** that the addresses and prefix lengths that go to and from Go fit their family.

@@ -21,6 +21,13 @@ pub fn parse(text: Str) -> Parsed {
       rules.are_statements_of(text, lines)
         and rules.is_network_of(result.network, lines, lines.size)
         and rules.are_flags_of(result.network, lines, lines.size, result.flags)
+        and every at in 0..lines.size { not rules.is_bad(lines, at) }
+    }
+  }
+
+  claim if fails BadLine { line, .. } {
+    any statements.read(_) returned lines {
+      rules.are_statements_of(text, lines) and rules.is_bad(lines, line - 1)
     }
   }
 

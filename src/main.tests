@@ -141,3 +141,20 @@ test "a damaged file gets a report or one message" (position: u16, new_byte: u8?
     }
   })
 }
+
+test "a route that follows a pasted line separator isn't lost in a comment" with scenarios {
+  input = """
+    link a b
+    tower a
+      gateway 192.0.2.1
+      route 10.0.0.0/8 via b
+    tower b
+      customer 10.0.0.0/24 Ann
+      route 0.0.0.0/0 via a  # the way out\u{2028}  route 10.0.0.0/25 via a
+    """
+
+  with_tool(() => {
+    expect run_command("-", input: input)
+      == refused("line 7: a line has to end with LF or CR LF, not U+2028")
+  })
+}

@@ -7,12 +7,19 @@ import ./parser { Flag }
 import ./routing_rules { is_up }
 import ./statements { Statement }
 
+// Besides LF, where the file is cut into lines, Unicode starts a new line after each of these.
+spec fn is_one_line(text: Str) -> Bool {
+  every ending in ["\u{b}", "\u{c}", "\r", "\u{85}", "\u{2028}", "\u{2029}"] {
+    not text.contains(ending)
+  }
+}
+
 // The statement accounts for every word before the line's comment, or else the line is unreadable,
 // which stops the run. So only a line with no words is passed over.
 pub spec fn says(line: Str, statement: Statement) -> Bool {
   words = line.cut('#').0.word_list()
   statement is :unreadable(_)
-    or (not line.trim().has('\r') and match statement {
+    or (is_one_line(line.trim()) and match statement {
       :blank => words.size == 0
       :tower(name) => words == ["tower", name]
       :link(a, b) => words == ["link", a, b]

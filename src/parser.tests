@@ -1,3 +1,5 @@
+import extra/ucd/breaks
+
 const sample = """
   # Two towers.
   link hill lake
@@ -95,3 +97,31 @@ test "a line can't hide behind a lone carriage return" {
     == "3: a line has to end with LF or CR LF, not CR"
   expect refusal("tower a;gateway ::1;{start}\r\r;\rroute ::1/64 via a\r") == "accepted"
 }
+
+// Unicode's own tables say whether a new line has to start after the character. The end of the text
+// always counts as one break.
+fn ends_a_line(char: Char) -> Bool {
+  breaks.line_segments("a{char}b").list().count(part => part.break_kind == :mandatory) > 1
+}
+
+fn expect_nothing_hidden_by(char: Char) {
+  for start in ["# towers", "customer ::/0 Ann"] {
+    text = "tower a\ngateway ::1\n{start}{char}route ::1/64 via a"
+    parsed = parse(text) catch e {
+      expect ends_a_line(char) and char != '\n' and e.line == 3
+      continue
+    }
+
+    has_route = parsed.network.towers[0].routes.any(route => route.target is :neighbor(_))
+    expect has_route == ends_a_line(char)
+  }
+}
+
+test "what follows any line break is read or refused, and other characters are just text" {
+  // This has all the control characters and the punctuation.
+  for code in 0..0x3000 {
+    expect_nothing_hidden_by(Char.of(u32(code)) else panic("it's below the surrogates"))
+  }
+}
+
+test "nor does any other character hide a line" (char: Char) { expect_nothing_hidden_by(char) }

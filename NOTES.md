@@ -32,7 +32,8 @@
 - The first line that can't be read stops the run, with no report. So does a tower that's unknown or declared twice, a
   second gateway for a family, or a customer whose family has none.
 - A link from a tower to itself is refused, and so is a route, a customer or a gateway above the first `tower` line.
-- A line ends with LF or CR LF. One with a CR in its middle is refused, even in a comment, since that could hide a route.
+- A line ends with LF or CR LF. One with any other line break in it is refused, even in a comment, since that could hide a
+  route. Those are CR, form feed, vertical tab, U+0085, U+2028 and U+2029. The first two may begin or end a line.
 - A prefix needs its length, even if that's /32. An address can't have a zone.
 - A tower's name is one word with no comma, and its case matters. `#` starts a comment anywhere, even in a customer's name.
 - A link that's written twice is one link, and `--down` takes it down in both directions.

@@ -98,6 +98,10 @@ test "a line can't hide behind a lone carriage return" {
   expect refusal("tower a;gateway ::1;{start}\r\r;\rroute ::1/64 via a\r") == "accepted"
 }
 
+test "a form feed between pages hides nothing, and is accepted" {
+  expect refusal("tower a\u{c};\u{c};\u{c}tower b") == "accepted"
+}
+
 // Unicode's own tables say whether a new line has to start after the character. The end of the text
 // always counts as one break.
 fn ends_a_line(char: Char) -> Bool {

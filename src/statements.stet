@@ -25,10 +25,8 @@ pub fn read(text: Str) -> List<Statement> {
 fn read_line(line: Str) -> Statement {
   claim rules.says(line, result)
 
-  // An editor may show what follows as a line of its own, but here it would be lost in a comment or
-  // a customer's name.
-  if line.trim().has('\r') {
-    return :unreadable("a line has to end with LF or CR LF, not CR")
+  if stray_break_in(line.trim()) is some(stray) {
+    return :unreadable("a line has to end with LF or CR LF, not {stray.title}")
   }
 
   words = line.cut('#').0.words().list()
@@ -50,6 +48,21 @@ fn read_line(line: Str) -> Statement {
     }
     [keyword, ..] => :unreadable("expected {form_of(keyword)}")
   }
+}
+
+// An editor may show what follows one of these as a line of its own, but here it would be lost in a
+// comment or a customer's name.
+table StrayBreak      | text: Str  | title: Str {
+  vertical_tab        | "\u{b}"    | "a vertical tab"
+  form_feed           | "\u{c}"    | "a form feed"
+  carriage_return     | "\r"       | "CR"
+  next_line           | "\u{85}"   | "U+0085"
+  line_separator      | "\u{2028}" | "U+2028"
+  paragraph_separator | "\u{2029}" | "U+2029"
+}
+
+fn stray_break_in(line: Str) -> StrayBreak? {
+  StrayBreak.all.first_where(stray => line.contains(stray.text))
 }
 
 fn not_a_prefix(text: Str) -> Statement {

@@ -29,7 +29,7 @@ Part of the first report:
 | `no way back` | outward traffic arrives, but replies loop or vanish |
 
 It exits with 0 if every range is healthy and no line is flagged, 1 if not, 2 if the command line or the file can't be
-used, and 3 if the report couldn't be written. The file `-` is standard input.
+used, and 3 if the report couldn't be written, or 141 if its reader closed the pipe. The file `-` is standard input.
 
 ## The file
     link nairobi thika                    # a radio link, which works both ways
@@ -44,20 +44,22 @@ used, and 3 if the report couldn't be written. The file `-` is standard input.
 
 There's one `gateway` for IPv4 customers, and one for IPv6. A `link` may be anywhere in the file. A second route for the
 same prefix is a backup. A prefix with stray host bits is flagged, and so is a route to a tower that there's no link to.
+Each `customer` line counts as a customer of its own, even if another has the same name.
 
 ## What's proved, and what's tested
-The proofs run from the text of the file to the lines that are printed, with any link down or none. They take Go's word
-for which address and length a text spells, and for how an address is printed.
+The proofs run from the text of the file to the ranges and verdicts that are printed, with any link down or none. The paths
+are proved as they're traced, but printing them is only tested. The proofs take Go's word for which address and length a
+text spells, and for how an address is printed.
 
 **Reading the file** (src/file_rules.stet, claimed in src/statements.stet and src/parser.stet; src/addresses.stet)
 - A line is passed over only if it has no words before its comment. Any other is read as its words say, or stops the run.
+  No line is hidden in a comment or a name by an unusual line break.
 - Every tower, link, route, customer and gateway in the file is in the network that's traced, and nothing else is. Each
   tower has its routes in the order written.
 - A prefix holds exactly the addresses that begin with its first bits, as many as its length says. So of two that match an
   address, the longer lies inside the shorter.
 - Every prefix with stray host bits is flagged, and so is every route to a tower that there's no link to. No flag is false.
-- A file whose lines can each be read is refused only for a reason in NOTES.md, and always for those. That a well-formed
-  line can be read is only tested.
+- A file whose lines can each be read is refused only for a reason in NOTES.md, and always for those.
 
 **Tracing** (src/routing_rules.stet, claimed of `audit` in src/audit.stet)
 - At each tower of each path, the longest matching usable prefix decides the next hop.
@@ -77,10 +79,15 @@ for which address and length a text spells, and for how an address is printed.
   flagged and every range is healthy, and 1 if not.
 - The link that's taken down is the one that `--down` names.
 
-**Only tested:** the Go code; that an IPv4 address has 32 bits and an IPv6 one 128; reading the command line and opening
-the file; the words of the headings, the `out:` and `back:` lines, the flags and the messages; the counts on the last line;
-the order of the flags, and that none is given twice; which bad line is named if there are several; which failures exit
-with 2 and which with 3; and that splitting the lines and wording the report don't panic.
+**Only tested**
+- That a well-formed line is accepted, and that a good file and a good `--down` get a report at all.
+- The Go code, and that an IPv4 address has 32 bits and an IPv6 one 128.
+- Reading the command line and opening the file.
+- That each faulty range has its `out:` and `back:` lines, and that they show the paths that were traced.
+- The words of the headings, the flags and the messages, and the counts on the last line.
+- The order of the flags, and that none is given twice.
+- Which bad line is named if there are several, and which failures exit with 2 and which with 3.
+- That splitting the lines and wording the report don't panic.
 
 The main test, in src/model.tests, compares the whole output and the exit code with a plain model's. Its random networks
 lie all over the address space, and have default routes, short prefixes, `--down` and `--faults`. test/large.sh runs 1,023

@@ -1,4 +1,4 @@
-import extra/ucd/breaks
+import unicode
 
 const sample = """
   # Two towers.
@@ -102,10 +102,9 @@ test "a form feed between pages hides nothing, and is accepted" {
   expect refusal("tower a\u{c};\u{c};\u{c}tower b") == "accepted"
 }
 
-// Unicode's own tables say whether a new line has to start after the character. The end of the text
-// always counts as one break.
+// By Unicode's own tables, this is white space that doesn't just move along the line.
 fn ends_a_line(char: Char) -> Bool {
-  breaks.line_segments("a{char}b").list().count(part => part.break_kind == :mandatory) > 1
+  char.is_space() and char != '\t' and unicode.category(char) != :space_separator
 }
 
 fn expect_nothing_hidden_by(char: Char) {

@@ -158,3 +158,20 @@ test "a route that follows a pasted line separator isn't lost in a comment" with
       == refused("line 7: a line has to end with LF or CR LF, not U+2028")
   })
 }
+
+const hub_and_mast = """
+  link hub mast
+  tower hub
+    gateway 198.51.100.1
+    route 10.0.0.0/24 via mast
+  tower mast
+    customer 10.0.0.0/24 Ann
+    route 0.0.0.0/0 via hub
+  """
+
+test "a route via mast#2 isn't traced through mast" with scenarios {
+  with_tool(() => {
+    expect run_command("-", input: hub_and_mast.replace("via mast", "via mast#2"))
+      == refused("line 4: a # needs a space before it")
+  })
+}

@@ -35,6 +35,11 @@ pub spec fn says(line: Str, statement: Statement) -> Bool {
     })
 }
 
+// The words that are read are the line's own first words, each of them whole.
+pub spec fn has_whole_words(line: Str) -> Bool {
+  line.cut('#').0.word_list().is_prefix_of(line.word_list())
+}
+
 pub spec fn are_statements_of(text: Str, lines: [Statement]) -> Bool {
   written = text.lines()
   lines.size == written.size and every at in 0..lines.size { says(written[at], lines[at]) }

@@ -128,3 +128,30 @@ test "what follows any line break is read or refused, and other characters are j
 }
 
 test "nor does any other character hide a line" (char: Char) { expect_nothing_hidden_by(char) }
+
+// Here a comment is found by its words: it starts with the first that begins with a #.
+fn without_comment(line: Str) -> Text {
+  words = line.words().list()
+  words[..words.find_where(word => word.starts_with("#")) else words.size].join(" ")
+}
+
+test "wherever a # is put, it starts a comment between words, or the file is refused" {
+  for at in 0..=sample.size {
+    text = "{sample[..at]}#{sample[at..]}"
+    bare = text.lines().map(line => without_comment(line)).join("\n")
+    if bare.has('#') {
+      expect refusal(text) != "accepted"
+    } else {
+      expect refusal(text) == refusal(bare)
+      if refusal(bare) == "accepted" { expect parse(text) == parse(bare) }
+    }
+  }
+}
+
+test "a # that touches the last word of any kind of line is blamed on that line" {
+  lines = ["link a b", "tower a", "customer ::/0 Ann", "route ::/0 via b", "tower b", "gateway ::1"]
+  at = each(0..6)
+  var marked = lines.map(line => "{line}")
+  marked[at].add(each("#", "#2", "# a note #3"))
+  expect refusal(marked.join(";")) == "{at + 1}: a # needs a space before it"
+}

@@ -15,8 +15,6 @@
 - **Are two `customer` lines with one name the same customer?** Here they aren't. So if Ann's line is written twice, or she
   has one block inside another, or one block at two towers, a range `vanishes`, "taken by Ann". Going by the name would end
   that false alarm, but would call a block healthy that was given to two customers who share a name.
-- **May a name have a `#`?** Here it starts a comment even in the middle of a word, with no flag. So `Shop #4` is `Shop`,
-  and `via mast#2` is traced through `mast`, and may be called healthy. A `#` that touches a word could be refused instead.
 - **Is a file with no customers all clear?** Here it reports 0 blocks and exits with 0, even if it's empty because the
   command that fed it failed. It could be refused instead.
 
@@ -30,6 +28,7 @@
 7. Every route and customer in the file is in the network that's traced.
 8. A range's verdict is the one that README.md's table gives it, and a loop is shown once.
 9. A report exits with 0 only if it has no flag, and every range is healthy.
+10. No word of a line that's accepted is cut short by a `#`.
 
 ## Other rules
 - A customer's block and a gateway's address count as routes at their tower, so a longer route there takes traffic away.
@@ -43,6 +42,8 @@
 - A link from a tower to itself is refused, and so is a route, a customer or a gateway above the first `tower` line.
 - A line ends with LF or CR LF. One with any other line break in it is refused, even in a comment, since that could hide a
   route. Those are CR, form feed, vertical tab, U+0085, U+2028 and U+2029. The first two may begin or end a line.
+- A line is refused if its first `#` comes directly after anything but the white space that separates words. A no-break
+  space, like any other outside ASCII, is part of a word, so a `#` can't follow it.
 - The file has to be UTF-8. A byte order mark is dropped only at its very start, so joined files may be refused.
 - A prefix needs its length, even if that's /32. An address can't have a zone.
 - A tower's name is one word with no comma, and its case matters.

@@ -46,6 +46,9 @@ There's one `gateway` for IPv4 customers, and one for IPv6. A `link` may be anyw
 same prefix is a backup. A prefix with stray host bits is flagged, and so is a route to a tower that there's no link to.
 Each `customer` line counts as a customer of its own, even if another has the same name.
 
+A `#` that begins a line or follows white space starts a comment, which may hold any further `#`. So a customer written as
+`Shop #4` is `Shop`. A line whose first `#` touches the word before it, as in `via mast#2`, is refused.
+
 ## What's proved, and what's tested
 The proofs run from the text of the file to the ranges and verdicts that are printed, with any link down or none. The paths
 are proved as they're traced, but printing them is only tested. The proofs take Go's word for which address and length a
@@ -54,6 +57,7 @@ text spells, and for how an address is printed.
 **Reading the file** (src/file_rules.stet, claimed in src/statements.stet and src/parser.stet; src/addresses.stet)
 - A line is passed over only if it has no words before its comment. Any other is read as its words say, or stops the run.
   No line is hidden in a comment or a name by an unusual line break.
+- No word of a file that's accepted is cut short by a `#`.
 - Every tower, link, route, customer and gateway in the file is in the network that's traced, and nothing else is. Each
   tower has its routes in the order written.
 - A prefix holds exactly the addresses that begin with its first bits, as many as its length says. So of two that match an

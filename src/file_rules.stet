@@ -40,6 +40,32 @@ pub spec fn has_whole_words(line: Str) -> Bool {
   line.cut('#').0.word_list().is_prefix_of(line.word_list())
 }
 
+// The line's first # comes directly after something other than white space.
+pub spec fn has_touching_hash(line: Str) -> Bool {
+  (before, comment) = line.cut('#')
+  comment is not none and before.bytes.last() is some(byte) and not byte.is_space()
+}
+
+pub spec fn is_cut_line(text: Str, at: Int) -> Bool {
+  text.lines().get(at) is some(line) and has_touching_hash(line)
+}
+
+pub proof fn cut_after_space_keeps_words(line: [u8], at: Int) {
+  require 0 <= at <= line.size, at == 0 or line[at - 1].is_space()
+  decreases line.size
+  claim line[..at].word_list().is_prefix_of(line.word_list())
+
+  start = line[..at].word_start(0)
+  if start < at {
+    end = line[..at].word_end(start + 1)
+    prove line.word_start(0) == start
+    prove end < at
+    prove line.word_end(start + 1) == end
+    cut_after_space_keeps_words(line[end..], at - end)
+    prove line[..at][end..] == line[end..][..at - end]
+  }
+}
+
 pub spec fn are_statements_of(text: Str, lines: [Statement]) -> Bool {
   written = text.lines()
   lines.size == written.size and every at in 0..lines.size { says(written[at], lines[at]) }

@@ -31,12 +31,23 @@ pub fn parse(text: Str) -> Parsed {
 
   claim if fails BadLine { line, .. } {
     any statements.read(_) returned lines {
-      rules.are_statements_of(text, lines) and rules.is_bad(lines, line - 1)
+      rules.are_statements_of(text, lines)
+        and (rules.is_bad(lines, line - 1) or rules.is_cut_line(text, line - 1))
     }
   }
 
-  assemble(statements.read(text))
+  // A line with a cut word is still assembled, or `tower b#2` would be blamed on an earlier line
+  // that names b.
+  cut_line = statements.first_cut_line(text)
+  parsed = assemble(statements.read(text)) catch bad {
+    fail if cut_line is some(line) and line <= bad.line { cut_word(line) } else { bad }
+  }
+
+  if cut_line is some(line) { fail cut_word(line) }
+  parsed
 }
+
+fn cut_word(line: Int) -> BadLine { BadLine { line, message: "a # needs a space before it" } }
 
 // This calls no Go, so that a claim can say exactly what it makes of the lines.
 fn assemble(lines: [Statement]) -> Parsed {

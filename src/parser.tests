@@ -110,6 +110,11 @@ fn ends_a_line(char: Char) -> Bool {
 fn expect_nothing_hidden_by(char: Char) {
   for start in ["# towers", "customer ::/0 Ann"] {
     text = "tower a\ngateway ::1\n{start}{char}route ::1/64 via a"
+    if char == '#' and not start.has('#') {
+      expect refusal(text) == "3: a # needs a space before it"
+      continue
+    }
+
     parsed = parse(text) catch e {
       expect ends_a_line(char) and char != '\n' and e.line == 3
       continue
@@ -154,4 +159,15 @@ test "a # that touches the last word of any kind of line is blamed on that line"
   var marked = lines.map(line => "{line}")
   marked[at].add(each("#", "#2", "# a note #3"))
   expect refusal(marked.join(";")) == "{at + 1}: a # needs a space before it"
+}
+
+test "a cut word takes its turn among the bad lines" {
+  expect refusal("tower a,b;tower c#") == "1: a tower's name can't have a comma"
+  expect refusal("tower c#;tower a,b") == "1: a # needs a space before it"
+  expect refusal("tower a;route ::/0 via b#2") == "2: a # needs a space before it"
+}
+
+test "only the white space that separates words may come before a comment" {
+  expect refusal("tower a{each(" ", "\t")}#b#c") == "accepted"
+  expect refusal("tower a\u{a0}#b") == "1: a # needs a space before it"
 }

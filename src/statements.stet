@@ -50,6 +50,26 @@ fn read_line(line: Str) -> Statement {
   }
 }
 
+// The number of the first line whose comment would start in the middle of a word.
+pub fn first_cut_line(text: Str) -> Int? {
+  claim if result is some(line) { rules.is_cut_line(text, line - 1) }
+  claim if result is none {
+    every line in text.lines() { rules.has_whole_words(line) }
+  }
+
+  text.lines().find_where(line => cuts_a_word(line)).map(index => index + 1)
+}
+
+fn cuts_a_word(line: Str) -> Bool {
+  claim result == rules.has_touching_hash(line)
+  claim result or rules.has_whole_words(line)
+
+  hash = line.bytes.find('#') else return false
+  if hash > 0 and not line[hash - 1].is_space() { return true }
+  proof rules.cut_after_space_keeps_words(line, hash)
+  false
+}
+
 // An editor may show what follows one of these as a line of its own, but here it would be lost in a
 // comment or a customer's name.
 table StrayBreak      | text: Str  | title: Str {

@@ -175,3 +175,9 @@ test "a route via mast#2 isn't traced through mast" with scenarios {
       == refused("line 4: a # needs a space before it")
   })
 }
+
+test "an empty file isn't all clear" with scenarios {
+  with_tool(() => {
+    expect run_command("-", input: "") == refused("the file has no customers")
+  })
+}

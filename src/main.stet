@@ -71,12 +71,14 @@ fn print_lines(lines: [Text]) fails io.Error {
 
 spec fn joined(lines: [Text]) -> [u8] { lines.flat_map(line => "{line}\n".bytes) }
 
-// The network that was read was audited as the options ask, the report of those findings is all
-// that was printed, and `is_all_clear` says whether they have no flag and no fault.
+// The network that was read was audited as the options ask, and at least one block was traced. The
+// report of those findings is all that was printed, and `is_all_clear` says whether they have no
+// flag and no fault.
 spec fn has_reported(options: Options, is_all_clear: Bool) -> Bool {
   any read_network(_) returned parsed {
     any audit.audit(audited, down) returned findings {
       identical(audited, parsed.network)
+        and findings.size > 0
         and (match options.down {
           none => down is none
           some(ends) => down is some(link) and is_link_named(audited, link, ends)

@@ -238,6 +238,11 @@ fn World.report_customer(self, index: Int, edit report: Text, edit verdicts: Lis
 fn counted(count: Int, noun: Str) -> Text { "{count} {noun}{if count == 1 { "" } else { "s" }}" }
 
 fn World.expected(self) -> CommandResult {
+  blocks = @lines.count(line => line.kind == :customer)
+  if blocks == 0 {
+    return CommandResult { exit_code: 2, stderr: "towertrace: the file has no customers\n" }
+  }
+
   flags = @file().1
   var report = if flags.is_empty() { "" } else { flags.join("\n") + "\n\n" }
   if @down is some((a, b)) { report.add("The link between t{a} and t{b} is down.\n\n") }
@@ -246,7 +251,6 @@ fn World.expected(self) -> CommandResult {
     if line.kind == :customer { @report_customer(index, edit report, edit verdicts) }
   }
 
-  blocks = @lines.count(line => line.kind == :customer)
   healthy = verdicts.count(verdict => verdict == "healthy")
   report.add("{counted(blocks, "block")} in {counted(verdicts.size, "range")}: {healthy} healthy, ")
   report.add("{verdicts.count(verdict => verdict == "loops")} looping, ")

@@ -15,8 +15,6 @@
 - **Are two `customer` lines with one name the same customer?** Here they aren't. So if Ann's line is written twice, or she
   has one block inside another, or one block at two towers, a range `vanishes`, "taken by Ann". Going by the name would end
   that false alarm, but would call a block healthy that was given to two customers who share a name.
-- **Is a file with no customers all clear?** Here it reports 0 blocks and exits with 0, even if it's empty because the
-  command that fed it failed. It could be refused instead.
 
 ## Rules that must always hold
 1. At each tower, the longest matching usable prefix decides the next hop.
@@ -29,6 +27,7 @@
 8. A range's verdict is the one that README.md's table gives it, and a loop is shown once.
 9. A report exits with 0 only if it has no flag, and every range is healthy.
 10. No word of a line that's accepted is cut short by a `#`.
+11. A report that exits with 0 has traced at least one customer block.
 
 ## Other rules
 - A customer's block and a gateway's address count as routes at their tower, so a longer route there takes traffic away.
@@ -39,6 +38,7 @@
 - An IPv4-mapped prefix, such as `::ffff:10.0.0.0/120`, is IPv6, and never matches IPv4 traffic.
 - The first line that can't be read stops the run, with no report. So does a tower that's unknown or declared twice, a
   second gateway for a family, or a customer whose family has none.
+- A file with no `customer` line is refused, even if it has flags. A bad line or a bad `--down` is named first.
 - A link from a tower to itself is refused, and so is a route, a customer or a gateway above the first `tower` line.
 - A line ends with LF or CR LF. One with any other line break in it is refused, even in a comment, since that could hide a
   route. Those are CR, form feed, vertical tab, U+0085, U+2028 and U+2029. The first two may begin or end a line.

@@ -30,6 +30,7 @@ Part of the first report:
 
 It exits with 0 if every range is healthy and no line is flagged, 1 if not, 2 if the command line or the file can't be
 used, and 3 if the report couldn't be written, or 141 if its reader closed the pipe. The file `-` is standard input.
+A file with no customers, such as an empty one, can't be used.
 
 ## The file
     link nairobi thika                    # a radio link, which works both ways
@@ -81,6 +82,7 @@ text spells, and for how an address is printed.
   the healthy ones, and no others.
 - Once the command line is accepted, the exit code is 0 or 1 only if the whole report was written. It's 0 if no line is
   flagged and every range is healthy, and 1 if not.
+- A report that exits with 0 or 1 has traced at least one customer block.
 - The link that's taken down is the one that `--down` names.
 
 **Only tested**

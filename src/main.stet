@@ -101,6 +101,8 @@ fn run(options: Options) -> Bool {
 
   parsed = read_network(options.file)
   down = options.down.map(ends => find_link(parsed.network, ends))
+  if parsed.network.customers.is_empty() { fail Failure.bad_input("the file has no customers") }
+
   findings = audit.audit(parsed.network, down)
   lines = report.render(parsed.network, down, parsed.flags, findings, options.faults)
   print_lines(lines) catch e { fail Failure.write_failed("the report is incomplete: {e}") }

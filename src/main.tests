@@ -72,7 +72,8 @@ test "a name can't send commands to the terminal" with scenarios {
   with_tool(() => {
     report = run_command("-", input: "{one_tower}customer 10.0.0.0/8 A\u{1b}[2J").stdout
     expect report.starts_with("A\u{fffd}[2J: 10.0.0.0/8 at a\n")
-    flagged = run_command("-", input: "tower a\u{1b}\nroute ::/0 via a\u{1b}").stdout
+    input = "tower a\u{1b}\nroute ::/0 via a\u{1b}\n{one_tower}customer 10.0.0.0/8 Ann"
+    flagged = run_command("-", input: input).stdout
     expect flagged.starts_with("line 2: a\u{fffd} has no link to a\u{fffd}, ")
     expect not run_command("-", input: "link a\u{1b}[2J b").stderr.has(0x1b)
   })
@@ -179,5 +180,15 @@ test "a route via mast#2 isn't traced through mast" with scenarios {
 test "an empty file isn't all clear" with scenarios {
   with_tool(() => {
     expect run_command("-", input: "") == refused("the file has no customers")
+  })
+}
+
+test "flags don't earn a report without customers, and other refusals come first" with scenarios {
+  flagged = "{one_tower}route 10.0.0.1/8 via a"
+  with_tool(() => {
+    expect run_command("-", input: flagged) == refused("the file has no customers")
+    expect run_command("-", input: "tower a b") == refused("line 1: expected tower NAME")
+    expect run_command("- --down a,b", input: flagged)
+      == refused("--down: there's no tower named b")
   })
 }

@@ -1,25 +1,12 @@
 # Notes
 
 ## Open questions about the spec
-- **Outward from where, and back to what?** The spec doesn't say. Here the file names a gateway: a tower, and an address
-  that it holds. Outward is from that tower to the customer's address. Back is from the customer's tower to the gateway's
-  address. So a tower with a route to the gateway but no default route has healthy customers who can't reach the internet.
-  The file could instead list outside addresses that replies must also reach.
-- **What makes a prefix usable?** Here a route is usable when its tower has a radio link to the neighbor that it names,
-  and that link isn't the one that's down. A tower knows nothing of links further on.
-- **Is a prefix with stray host bits still used?** Here it's flagged, and traced with those bits cleared. Some routers
-  refuse such a route instead.
-- **What if two usable routes have the same prefix?** Here a tower's own customer or gateway address wins, and then the
-  route that's written first. So later ones are backups, and traffic is never shared between them. If the routers do
-  share it, a loop behind the second route isn't reported until the first one's link is down.
-- **Are two `customer` lines with one name the same customer?** Here they aren't. So if Ann's line is written twice, or she
-  has one block inside another, or one block at two towers, a range `vanishes`, "taken by Ann". Going by the name would end
-  that false alarm, but would call a block healthy that was given to two customers who share a name.
+None.
 
 ## Rules that must always hold
 1. At each tower, the longest matching usable prefix decides the next hop.
 2. The reported ranges cover each customer block exactly once.
-3. A range is called healthy only when both the outward and the return path arrive.
+3. A range is healthy only when its outward path arrives, and replies arrive for every address that its gateway lists.
 4. The path shown for a range is the path of every address in it, and not just of the first.
 5. No path crosses the link that's down, or a link that doesn't exist.
 6. Every prefix with stray host bits is flagged, and no line that can't be read is skipped.
@@ -30,7 +17,17 @@
 11. A report that exits with 0 has traced at least one customer block.
 
 ## Other rules
-- A customer's block and a gateway's address count as routes at their tower, so a longer route there takes traffic away.
+- Traffic starts at the gateway's tower. Replies go from the customer's tower to each address that the gateway lists.
+- A route is usable when its link exists and is up. A tower knows nothing of links further on.
+- A prefix with stray host bits is flagged, and traced with those bits cleared.
+- Among usable routes with equal prefixes, a tower's own customer or gateway address wins, and then the one written first.
+  The rest are backups, in written order.
+- Each `customer` line is a customer of its own, whatever its name. So if Ann's line is written twice, the second vanishes.
+- A customer's block and each gateway address count as routes at their tower, so a longer route there takes traffic away.
+  A gateway address in a customer's block is "taken by the gateway".
+- A faulty range has one `back:` line, for the first listed address whose reply fails, or the first if all arrive. The line
+  ends with that address only if its gateway lists several.
+- A `gateway` line is refused if it mixes IPv4 and IPv6, or has the same address twice, however it's spelled.
 - Customer blocks may overlap. Each is reported whole, and the part that another `customer` line takes vanishes.
 - A range that fails both outward and back is named for its outward fault. Both paths are printed.
 - Ranges that take the same towers to the same end are one range, even if different routes lead them there.

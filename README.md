@@ -43,9 +43,12 @@ A file with no customers, such as an empty one, can't be used.
       customer 10.20.2.0/24 Thika High School
       route 0.0.0.0/0 via nairobi
 
-There's one `gateway` for IPv4 customers, and one for IPv6. A `link` may be anywhere in the file. A second route for the
-same prefix is a backup. A prefix with stray host bits is flagged, and so is a route to a tower that there's no link to.
-Each `customer` line counts as a customer of its own, even if another has the same name.
+There's one `gateway` for IPv4 customers, and one for IPv6. A `link` may be anywhere in the file. A prefix with stray host
+bits is flagged, and so is a route to a tower that there's no link to. Each `customer` line counts as a customer of its own,
+even if another has the same name.
+
+A second route for the same prefix is a backup. **Shared traffic isn't traced:** if your routers spread traffic over equal
+routes, a fault behind the second isn't reported until the first one's link is down.
 
 A `#` that begins a line or follows white space starts a comment, which may hold any further `#`. So a customer written as
 `Shop #4` is `Shop`. A line whose first `#` touches the word before it, as in `via mast#2`, is refused.

@@ -23,10 +23,10 @@ Part of the first report:
 
 | A range is | when |
 |-|-|
-| `healthy` | traffic reaches the customer, and replies reach the gateway |
+| `healthy` | traffic reaches the customer, and replies reach every address that the gateway lists |
 | `loops` | outward traffic comes back to a tower that it has passed |
 | `vanishes` | outward traffic meets a tower with no usable route, or is handed to someone else |
-| `no way back` | outward traffic arrives, but replies loop or vanish |
+| `no way back` | outward traffic arrives, but replies to one of those addresses loop or vanish |
 
 It exits with 0 if every range is healthy and no line is flagged, 1 if not, 2 if the command line or the file can't be
 used, and 3 if the report couldn't be written, or 141 if its reader closed the pipe. The file `-` is standard input.
@@ -36,7 +36,7 @@ A file with no customers, such as an empty one, can't be used.
     link nairobi thika                    # a radio link, which works both ways
 
     tower nairobi                         # the lines below are this tower's
-      gateway 198.51.100.1                # traffic starts here, and replies come to this address
+      gateway 198.51.100.1 203.0.113.9    # traffic starts here, and replies come to these addresses
       route 10.20.0.0/16 via thika
 
     tower thika
@@ -46,6 +46,11 @@ A file with no customers, such as an empty one, can't be used.
 There's one `gateway` for IPv4 customers, and one for IPv6. A `link` may be anywhere in the file. A prefix with stray host
 bits is flagged, and so is a route to a tower that there's no link to. Each `customer` line counts as a customer of its own,
 even if another has the same name.
+
+A `gateway` lists its own address, and any outside ones that are reached through it. **List an outside address.** Only the
+addresses listed are checked, so without one, a tower that reaches the gateway and nothing beyond it has healthy customers.
+If there are several, a `back:` line shows the first whose reply fails, or the first if all arrive, as in
+`back: mast (no usable route) for 203.0.113.9`.
 
 A second route for the same prefix is a backup. **Shared traffic isn't traced:** if your routers spread traffic over equal
 routes, a fault behind the second isn't reported until the first one's link is down.
@@ -62,8 +67,8 @@ text spells, and for how an address is printed.
 - A line is passed over only if it has no words before its comment. Any other is read as its words say, or stops the run.
   No line is hidden in a comment or a name by an unusual line break.
 - No word of a file that's accepted is cut short by a `#`.
-- Every tower, link, route, customer and gateway in the file is in the network that's traced, and nothing else is. Each
-  tower has its routes in the order written.
+- Every tower, link, route, customer and gateway address in the file is in the network that's traced, and nothing else is.
+  Each tower has its routes in the order written.
 - A prefix holds exactly the addresses that begin with its first bits, as many as its length says. So of two that match an
   address, the longer lies inside the shorter.
 - Every prefix with stray host bits is flagged, and so is every route to a tower that there's no link to. No flag is false.
@@ -73,7 +78,8 @@ text spells, and for how an address is printed.
 - At each tower of each path, the longest matching usable prefix decides the next hop.
 - The ranges cover each customer block exactly once, in order, and two ranges in a row never have the same outward path.
 - Each range has the verdict that the table above gives it. So it's healthy when, and only when, the outward path reaches
-  that customer and the return path reaches the gateway, each at its own tower.
+  that customer and the reply to every listed address reaches the gateway, each at its own tower.
+- The return path that's kept for the `back:` line is the first that fails, in written order, or the first if all arrive.
 - Every address in a range takes the outward path that's given for the range, and the rules allow it no other.
 - No path has a tower twice, apart from the hop that closes a loop.
 - No path crosses the link that's down, or a link that doesn't exist.
@@ -92,14 +98,14 @@ text spells, and for how an address is printed.
 - That a well-formed line is accepted, and that a good file and a good `--down` get a report at all.
 - The Go code, and that an IPv4 address has 32 bits and an IPv6 one 128.
 - Reading the command line and opening the file.
-- That each faulty range has its `out:` and `back:` lines, and that they show the paths that were traced.
+- That each faulty range has its `out:` and `back:` lines, and that they show the paths and the address that were traced.
 - The words of the headings, the flags and the messages, and the counts on the last line.
 - The order of the flags, and that none is given twice.
 - Which bad line is named if there are several, and which failures exit with 2 and which with 3.
 - That splitting the lines and wording the report don't panic.
 
 The main test, in src/model.tests, compares the whole output and the exit code with a plain model's. Its random networks
-lie all over the address space, and have default routes, short prefixes, `--down` and `--faults`. test/large.sh runs 1,023
-towers with 460,000 routes, which takes a few seconds and 220 MB.
+lie all over the address space, and have default routes, short prefixes, gateways with up to three addresses, `--down` and
+`--faults`. test/large.sh runs 1,023 towers with 460,000 routes, which takes a few seconds and 220 MB.
 
 **Checked at run time:** that the addresses and prefix lengths that go to and from Go fit their family.

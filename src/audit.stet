@@ -1,7 +1,7 @@
 // Divides each customer's block into ranges that behave alike, and judges each one.
 
-import ./addresses { Position, Prefix }
-import ./network { CustomerId, Link, Network, TowerId }
+import ./addresses { Address, Position, Prefix }
+import ./network { CustomerId, GatewayAddresses, Link, Network, TowerId }
 import ./routing_rules as rules
 import ./tracer { Tracer, Trail }
 
@@ -10,9 +10,12 @@ pub type Verdict = healthy | loops | vanishes | no_way_back
 pub data Range { first: Position, last: Position, outward: Trail, verdict: Verdict }
   where first <= last
 
+// The way back to one of a gateway's addresses. `to` is that address's place in the gateway's list.
+pub data Reply { to: Size, trail: Trail }
+
 // What happens to one customer's block. Replies are routed by where they're going and not by who
 // sent them, so all of its ranges share the way back.
-pub data Finding { ranges: List<Range>, back: Trail }
+pub data Finding { ranges: List<Range>, back: Reply }
 
 // Returns a finding for each customer, in the same order.
 pub fn audit(network: Network, down: Link?) -> List<Finding> {
@@ -42,11 +45,11 @@ pub spec fn is_sound(network: Network, down: Link?, id: CustomerId, finding: Fin
     and rules.covers_once(finding.ranges, network.customers[id].block)
     and rules.are_widest(finding.ranges)
     and rules.has_true_trails(network, down, id, finding)
-    and rules.stays_on_air(network, down, finding.back)
+    and rules.stays_on_air(network, down, finding.back.trail)
     and every range in finding.ranges {
       rules.stays_on_air(network, down, range.outward)
-        and (range.verdict == :healthy) == rules.both_arrive(id, range.outward, finding.back)
-        and rules.deserves(id, range.outward, finding.back, range.verdict)
+        and (range.verdict == :healthy) == rules.both_arrive(id, range.outward, finding.back.trail)
+        and rules.deserves(id, range.outward, finding.back.trail, range.verdict)
     }
 }
 
@@ -58,9 +61,29 @@ fn audit_customer(tracer: Tracer, id: CustomerId) -> Finding {
   customer = tracer.network.customers[id]
   gateway =
     tracer.network.gateways.get(tracer.family) else panic("a traceable network has this gateway")
-  back = tracer.trace(customer.tower, gateway.address.position).trail
-  ranges = divide(tracer, gateway.tower, customer.block, id, back)
+  back = deciding_reply(tracer, customer.tower, gateway.addresses)
+  ranges = divide(tracer, gateway.tower, customer.block, id, back.trail)
   Finding { ranges, back }
+}
+
+// Returns the first reply that fails, or the first of all if every one arrives.
+fn deciding_reply(tracer: Tracer, from: TowerId, listed: GatewayAddresses) -> Reply {
+  proved require every address in listed { address.family == tracer.family }
+  claim rules.is_deciding_reply(tracer.network, tracer.down, from, listed, result)
+  claim rules.stays_on_air(tracer.network, tracer.down, result.trail)
+
+  first = Reply { to: 0, trail: tracer.trace(from, listed[0].position).trail }
+  if first.trail.ending != :delivered(:gateway) { return first }
+  for to in 1..listed.size {
+    invariant every i in 0..to {
+      rules.reply_arrives(tracer.network, tracer.down, from, listed[i])
+    }
+
+    trail = tracer.trace(from, listed[to].position).trail
+    if trail.ending != :delivered(:gateway) { return Reply { to, trail } }
+  }
+
+  first
 }
 
 // Each trace says how far its trail holds, so the next one starts just past that. The work depends
@@ -124,7 +147,7 @@ fn judge(id: CustomerId, outward: Trail, back: Trail) -> Verdict {
 
 // The worst harm would be to call an address healthy when it's cut off. Whatever trail the rules
 // give an address in a healthy range, it ends with that customer, at the customer's own tower, and
-// the replies end at the gateway's.
+// the reply that's kept ends at the gateway's.
 pub proof fn healthy_means_reachable(
   network: Network,
   down: Link?,
@@ -145,9 +168,42 @@ pub proof fn healthy_means_reachable(
   require rules.follows(network, down, gateway.tower, customer.block.family, position, trail)
 
   claim trail.ending == :delivered(:customer(id)), trail.towers.last() == customer.tower
-  claim finding.back.towers.last() == gateway.tower
+  claim finding.back.trail.towers.last() == gateway.tower
 
   rules.has_one_trail(
     network, down, gateway.tower, customer.block.family, position, trail, range.outward,
   )
+}
+
+// Nor is a healthy range cut off from any address that its gateway lists. Whatever trail the rules
+// give a reply to one, it ends with the gateway, at the gateway's own tower.
+pub proof fn healthy_means_every_reply_arrives(
+  network: Network,
+  down: Link?,
+  id: CustomerId,
+  finding: Finding,
+  address: Address,
+  trail: Trail,
+) {
+  require network.is_traceable(), is_sound(network, down, id, finding)
+
+  spec customer = network.customers[id]
+  spec gateway = network.gateways[customer.block.family]
+
+  require any range in finding.ranges { range.verdict == :healthy }
+  require gateway.addresses.has(address)
+  require rules.follows(network, down, customer.tower, address.family, address.position, trail)
+
+  claim trail.ending == :delivered(:gateway), trail.towers.last() == gateway.tower
+
+  prove rules.reply_arrives(network, down, customer.tower, address)
+  prove every other: Trail {
+    if rules.follows(network, down, customer.tower, address.family, address.position, other) {
+      other == trail
+    }
+  } by {
+    rules.has_one_trail(
+      network, down, customer.tower, address.family, address.position, other, trail,
+    )
+  }
 }

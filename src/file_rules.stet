@@ -1,7 +1,7 @@
 // What a file's statements mean, written out for claims. Nothing here runs, and none of it calls
 // the parser. An `at` is the index of a line, which is one less than its number.
 
-import ./addresses { Family }
+import ./addresses { Address, Family }
 import ./network { Link, Network, Route, Tower }
 import ./parser { Flag }
 import ./routing_rules { is_up }
@@ -29,8 +29,9 @@ pub spec fn says(line: Str, statement: Statement) -> Bool {
         and words[..2] == ["customer", text]
         and written.was_read_from(text)
         and name == words[2..].join(" ")
-      :gateway(address) =>
-        words.size == 2 and words[0] == "gateway" and address.was_read_from(words[1])
+      :gateway(listed) => words.size == listed.size + 1
+        and words[0] == "gateway"
+        and every i, address in listed { address.was_read_from(words[i + 1]) }
       :unreadable(_) => true
     })
 }
@@ -89,22 +90,35 @@ pub spec fn customers_before(lines: [Statement], at: Int) -> Int {
 // A line belongs to the nearest tower above it. This is -1 if there's none.
 pub spec fn tower_of(lines: [Statement], at: Int) -> Int { towers_before(lines, at) - 1 }
 
-// A customer's block and a gateway's address count as routes at their tower.
+// A customer's block and each of a gateway's addresses count as routes at their tower.
+spec fn route_count(line: Statement) -> Int {
+  match line {
+    :route(_, _, _) | :customer(_, _, _) => 1
+    :gateway(listed) => listed.size
+    else => 0
+  }
+}
+
 pub spec fn routes_before(lines: [Statement], at: Int, tower: Int) -> Int {
   claim result >= 0
 
   if not 0 < at <= lines.size { return 0 }
-  is_route = lines[at - 1] is :route(_, _, _) | :customer(_, _, _) | :gateway(_)
   routes_before(lines, at - 1, tower)
-    + if is_route and tower_of(lines, at - 1) == tower { 1 } else { 0 }
+    + if tower_of(lines, at - 1) == tower { route_count(lines[at - 1]) } else { 0 }
 }
 
 pub spec fn is_named(towers: [Tower], tower: Int, name: Str) -> Bool {
   0 <= tower < towers.size and towers[tower].name == name
 }
 
-// The route is the one that this line asks for.
-pub spec fn is_route_of(towers: [Tower], lines: [Statement], at: Int, route: Route) -> Bool {
+// The route is the nth that this line asks for, counting from 0.
+pub spec fn is_route_of(
+  towers: [Tower],
+  lines: [Statement],
+  at: Int,
+  nth: Int,
+  route: Route,
+) -> Bool {
   0 <= at < lines.size and match lines[at] {
     :route(_, written, via) => route.prefix == written.prefix
       and route.target is :neighbor(next)
@@ -112,7 +126,8 @@ pub spec fn is_route_of(towers: [Tower], lines: [Statement], at: Int, route: Rou
     :customer(_, written, _) => route.prefix == written.prefix
       and route.target is :local(:customer(id))
       and id == customers_before(lines, at)
-    :gateway(address) => route.prefix.family == address.family
+    :gateway(listed) => listed.get(nth) is some(address)
+      and route.prefix.family == address.family
       and route.prefix.first == address.position
       and route.prefix.last == address.position
       and route.target == :local(:gateway)
@@ -120,13 +135,16 @@ pub spec fn is_route_of(towers: [Tower], lines: [Statement], at: Int, route: Rou
   }
 }
 
-// The line's route is in its tower's table, in the order written.
-pub spec fn has_route(towers: [Tower], lines: [Statement], at: Int) -> Bool {
+// The line's routes are in its tower's table, in the order written.
+pub spec fn has_routes(towers: [Tower], lines: [Statement], at: Int) -> Bool {
   tower = tower_of(lines, at)
   place = routes_before(lines, at, tower)
   0 <= tower < towers.size
-    and place < towers[tower].routes.size
-    and is_route_of(towers, lines, at, towers[tower].routes[place])
+    and 0 <= at < lines.size
+    and place + route_count(lines[at]) <= towers[tower].routes.size
+    and every nth in 0..route_count(lines[at]) {
+      is_route_of(towers, lines, at, nth, towers[tower].routes[place + nth])
+    }
 }
 
 pub spec fn is_link_of(towers: [Tower], line: Statement, link: Link) -> Bool {
@@ -139,15 +157,15 @@ pub spec fn has_line(network: Network, lines: [Statement], at: Int) -> Bool {
     :blank => true
     :tower(name) => is_named(network.towers, towers_before(lines, at), name)
     :link(_, _) => any link in network.links { is_link_of(network.towers, lines[at], link) }
-    :route(_, _, _) => has_route(network.towers, lines, at)
-    :customer(_, written, name) => has_route(network.towers, lines, at)
+    :route(_, _, _) => has_routes(network.towers, lines, at)
+    :customer(_, written, name) => has_routes(network.towers, lines, at)
       and network.customers.get(customers_before(lines, at)) is some(customer)
       and customer.name == name
       and customer.block == written.prefix
       and customer.tower == tower_of(lines, at)
-    :gateway(address) => has_route(network.towers, lines, at)
-      and network.gateways.get(address.family) is some(gateway)
-      and gateway.address == address
+    :gateway(listed) => has_routes(network.towers, lines, at)
+      and network.gateways.get(listed[0].family) is some(gateway)
+      and gateway.addresses == listed
       and gateway.tower == tower_of(lines, at)
     :unreadable(_) => false
   }
@@ -155,7 +173,7 @@ pub spec fn has_line(network: Network, lines: [Statement], at: Int) -> Bool {
 
 pub spec fn has_gateway_line(lines: [Statement], count: Int, family: Family) -> Bool {
   count <= lines.size
-    and any at in 0..count { lines[at] is :gateway(address) and address.family == family }
+    and any at in 0..count { lines[at] is :gateway(listed) and listed[0].family == family }
 }
 
 // The network has all that the first `count` lines say, and no other route, customer, link or
@@ -176,6 +194,12 @@ pub spec fn has_tower_line(lines: [Statement], count: Int, name: Str) -> Bool {
   count <= lines.size and any at in 0..count { lines[at] is :tower(declared) and declared == name }
 }
 
+// They're all of one family, and no two are the same.
+pub spec fn can_share_a_gateway(listed: [Address]) -> Bool {
+  (every address in listed { address.family == listed[0].family })
+    and listed.all_distinct(address => address.position)
+}
+
 // The reasons that NOTES.md gives to refuse a file.
 pub spec fn is_bad(lines: [Statement], at: Int) -> Bool {
   0 <= at < lines.size and match lines[at] {
@@ -186,7 +210,9 @@ pub spec fn is_bad(lines: [Statement], at: Int) -> Bool {
     :route(_, _, via) => tower_of(lines, at) < 0 or not has_tower_line(lines, lines.size, via)
     :customer(_, written, _) =>
       tower_of(lines, at) < 0 or not has_gateway_line(lines, lines.size, written.prefix.family)
-    :gateway(address) => tower_of(lines, at) < 0 or has_gateway_line(lines, at, address.family)
+    :gateway(listed) => tower_of(lines, at) < 0
+      or not can_share_a_gateway(listed)
+      or has_gateway_line(lines, at, listed[0].family)
     :unreadable(_) => true
   }
 }

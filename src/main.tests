@@ -192,3 +192,157 @@ test "flags don't earn a report without customers, and other refusals come first
       == refused("--down: there's no tower named b")
   })
 }
+
+test "a comment may hold a #, and a default route reaches every listed address" with scenarios {
+  input = """
+    ## masts#1 and#2
+    link hub mast
+    tower hub
+      gateway 198.51.100.1 203.0.113.9
+      route 10.0.0.0/24 via mast\t#was mast#2
+    tower mast
+      customer 10.0.0.0/24 Shop #4
+      route 0.0.0.0/0 via hub
+    """
+
+  expected = """
+    Shop: 10.0.0.0/24 at mast
+      10.0.0.0 - 10.0.0.255: healthy
+
+    1 block in 1 range: 1 healthy, 0 looping, 0 vanishing, 0 with no way back. 0 flags.
+
+    """
+
+  with_tool(() => {
+    expect run_command("-", input: input) == CommandResult { exit_code: 0, stdout: expected }
+  })
+}
+
+test "a tower that reaches only the gateway's own address has no way back" with scenarios {
+  input = """
+    link hub mast
+    tower hub
+      gateway 198.51.100.1 203.0.113.9 192.0.2.7
+      route 10.0.0.0/24 via mast
+    tower mast
+      customer 10.0.0.0/24 Ann
+      route 198.51.100.1/32 via hub
+    """
+
+  expected = """
+    Ann: 10.0.0.0/24 at mast
+      10.0.0.0 - 10.0.0.255: no way back
+        out:  hub > mast (arrives)
+        back: mast (no usable route) for 203.0.113.9
+
+    1 block in 1 range: 0 healthy, 0 looping, 0 vanishing, 1 with no way back. 0 flags.
+
+    """
+
+  with_tool(() => {
+    expect run_command("-", input: input) == CommandResult { exit_code: 1, stdout: expected }
+  })
+}
+
+test "replies avoid the link that's down, and a lone address isn't named" with scenarios {
+  input = """
+    link hub mast
+    link hub ridge
+    link ridge mast
+    tower hub
+      gateway 198.51.100.1
+      gateway 2001:db8::1 2001:DB8:FFFF:0::9
+      route 10.0.0.0/25 via ridge
+      route 2001:db8:1::/48 via mast
+      route 2001:db8:1::/48 via ridge
+    tower ridge
+      route 10.0.0.0/24 via mast
+      route 0.0.0.0/0 via hub
+      route 2001:db8::/64 via hub
+      route ::/0 via mast
+    tower mast
+      customer 10.0.0.0/24 Ann
+      customer 2001:db8:1::/120 Ben
+      route 0.0.0.0/0 via ridge
+      route ::/0 via hub
+      route ::/0 via ridge
+    """
+
+  expected = """
+    The link between hub and mast is down.
+
+    Ann: 10.0.0.0/24 at mast
+      10.0.0.128 - 10.0.0.255: vanishes
+        out:  hub (no usable route)
+        back: mast > ridge > hub (arrives)
+
+    Ben: 2001:db8:1::/120 at mast
+      2001:db8:1:: - 2001:db8:1::ff: no way back
+        out:  hub > ridge > mast (arrives)
+        back: mast > ridge > mast (loop) for 2001:db8:ffff::9
+
+    2 blocks in 3 ranges: 1 healthy, 0 looping, 1 vanishing, 1 with no way back. 0 flags.
+
+    """
+
+  with_tool(() => {
+    expect run_command("- --down hub,mast --faults", input: input)
+      == CommandResult { exit_code: 1, stdout: expected }
+  })
+}
+
+test "each listed address in a customer's block is taken by the gateway" with scenarios {
+  input = """
+    link hub mast
+    link hub ridge
+    tower hub
+      gateway 198.51.100.1 203.0.113.9 203.0.113.10
+      route 203.0.113.0/28 via mast
+    tower mast
+      customer 203.0.113.0/28 Ann
+      route 0.0.0.0/0 via hub
+    tower ridge
+      customer 10.0.1.0/24 Ben
+      route 0.0.0.0/0 via hub
+    """
+
+  expected = """
+    Ann: 203.0.113.0/28 at mast
+      203.0.113.0 - 203.0.113.8: no way back
+        out:  hub > mast (arrives)
+        back: mast (taken by Ann, 203.0.113.0/28) for 203.0.113.9
+      203.0.113.9 - 203.0.113.10: vanishes
+        out:  hub (taken by the gateway)
+        back: mast (taken by Ann, 203.0.113.0/28) for 203.0.113.9
+      203.0.113.11 - 203.0.113.15: no way back
+        out:  hub > mast (arrives)
+        back: mast (taken by Ann, 203.0.113.0/28) for 203.0.113.9
+
+    Ben: 10.0.1.0/24 at ridge
+      10.0.1.0 - 10.0.1.255: vanishes
+        out:  hub (no usable route)
+        back: ridge > hub (arrives) for 198.51.100.1
+
+    2 blocks in 4 ranges: 0 healthy, 0 looping, 2 vanishing, 2 with no way back. 0 flags.
+
+    """
+
+  with_tool(() => {
+    expect run_command("-", input: input) == CommandResult { exit_code: 1, stdout: expected }
+  })
+}
+
+test "a gateway that mixes families or repeats an address gives no report" with scenarios {
+  mixed = hub_and_mast.replace("198.51.100.1", "198.51.100.1 2001:db8::1")
+  repeated = """
+    tower hub
+      gateway 2001:db8::1 2001:db8::2 2001:DB8:0::1
+      customer 2001:db8:1::/64 Ann
+    """
+
+  with_tool(() => {
+    expect run_command("-", input: mixed) == refused("line 3: a gateway can't mix IPv4 and IPv6")
+    expect run_command("-", input: repeated)
+      == refused("line 2: a gateway can't list an address twice")
+  })
+}

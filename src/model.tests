@@ -11,6 +11,7 @@ data Spot { is_ipv6: Bool, bits: Text }
 // A prefix is written as `spot`, which may have stray bits after the first `length`.
 data Block { spot: Spot, length: Int }
 
+// A gateway has a Line for each of its addresses, though the file lists them together.
 type Kind = route(Int) | customer | gateway
 data Line { tower: Int, block: Block, kind: Kind }
 
@@ -83,8 +84,11 @@ fn random_world(seed: u64, region: Region) -> World {
   ipv4 = random_area(edit rng, region, false, is_tidy)
   ipv6 = random_area(edit rng, region, true, is_tidy)
   for area in [ipv4, ipv6] {
-    block = Block { spot: area.random_block(edit rng).spot, length: area.width }
-    lines.push(Line { tower: rng.below(towers), block, kind: :gateway })
+    tower = rng.below(towers)
+    for _ in 0..rng.between(1, 3) {
+      block = Block { spot: area.random_block(edit rng).spot, length: area.width }
+      lines.push_unique(Line { tower, block, kind: :gateway })
+    }
   }
 
   for _ in 0..rng.below(16 * towers) {
@@ -137,6 +141,13 @@ fn World.pieces(self, block: Block) -> List<Block> {
 
 fn World.is_linked(self, a: Int, b: Int) -> Bool { @links.has((a, b)) or @links.has((b, a)) }
 
+// The lines that stand for one family's gateway.
+fn World.gateway_lines(self, is_ipv6: Bool) -> List<Int> {
+  List
+    .filled_by(@lines.size, index => index)
+    .filter(index => @lines[index].kind == :gateway and @lines[index].block.spot.is_ipv6 == is_ipv6)
+}
+
 // Returns the file, and the flags that it should get.
 fn World.file(self) -> (Text, List<Text>) {
   var file = List<Text>(), flags = List<Text>()
@@ -148,7 +159,11 @@ fn World.file(self) -> (Text, List<Text>) {
       file.push(match line.kind {
         :route(via) => "route {block.written()} via t{via}"
         :customer => "customer {block.written()} c{index}"
-        :gateway => "gateway {block.spot.text()}"
+        :gateway => {
+          listed = @gateway_lines(block.spot.is_ipv6)
+          if index != listed[0] { continue }
+          "gateway {listed.map(other => @lines[other].block.spot.text()).join(" ")}"
+        }
       })
 
       at = "line {file.size}:"
@@ -199,27 +214,27 @@ fn World.walk(self, from: Int, spot: Spot, goal: Int) -> Text {
   "{path} (loop)"
 }
 
-fn verdict_of(out: Str, back: Str) -> Text {
+fn verdict_of(out: Str, backs: [Text]) -> Text {
   if out.ends_with("(loop)") { return "loops" }
   if not out.ends_with("(arrives)") { return "vanishes" }
-  if back.ends_with("(arrives)") { "healthy" } else { "no way back" }
+  if backs.all(back => back.ends_with("(arrives)")) { "healthy" } else { "no way back" }
 }
 
 // Adds one customer's part of the report, and the verdict of each of its ranges.
 fn World.report_customer(self, index: Int, edit report: Text, edit verdicts: List<Text>) {
   customer = @lines[index]
   first = customer.block.first()
-  goal = @lines.find_where(
-    line => line.kind == :gateway and line.block.spot.is_ipv6 == first.is_ipv6
-  ) else panic("each family has a gateway")
-  gateway = @lines[goal]
-  back = @walk(customer.tower, gateway.block.spot, goal)
+  goals = @gateway_lines(first.is_ipv6)
+  backs = goals.map(goal => @walk(customer.tower, @lines[goal].block.spot, goal))
+  chosen = backs.find_where(path => not path.ends_with("(arrives)")) else 0
+  gateway = @lines[goals[chosen]]
+  back = backs[chosen] + if goals.size > 1 { " for {gateway.block.spot.text()}" } else { "" }
   pieces = @pieces(customer.block)
   outs = pieces.map(piece => @walk(gateway.tower, piece.first(), index))
   var shown = "", start = 0
   for i, out in outs {
     if i + 1 < outs.size and outs[i + 1] == out { continue }
-    verdict = verdict_of(out, back)
+    verdict = verdict_of(out, backs)
     title = "  {pieces[start].first().text()} - {pieces[i].last().text()}: {verdict}\n"
     if verdict != "healthy" {
       shown.add("{title}    out:  {out}\n    back: {back}\n")
@@ -279,6 +294,21 @@ test "the random networks have every kind of result, in every region" {
   for words in [": healthy", ": loops", ": vanishes", ": no way back", "by c", "by the gateway"] {
     expect reports.count(report => report.contains(words)) >= 5
   }
+}
+
+test "the random networks have towers that reach some of a gateway's addresses, and not others" {
+  var outcomes = Set<List<Bool>>()
+  for seed in 0..300 {
+    world = random_world(u64(seed), Region.all[seed % Region.all.size])
+    for tower in 0..world.towers {
+      outcomes.add(world.gateway_lines(false).map(goal => {
+        world.walk(tower, world.lines[goal].block.spot, goal).ends_with("(arrives)")
+      }))
+    }
+  }
+
+  // That's every mix of replies that arrive and fail, for one, two and three addresses.
+  expect outcomes.size == 2 + 4 + 8
 }
 
 test "the random networks have default routes, and reach both ends and the middle" {

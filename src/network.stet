@@ -21,8 +21,11 @@ pub data Link { one_end: TowerId, other_end: TowerId }
 
 pub data Customer { name: Text, block: Prefix, tower: TowerId }
 
-// Where outward traffic starts, and the address that replies are sent to.
-pub data Gateway { tower: TowerId, address: Address }
+// A gateway's own address and the outside ones that are reached through it, in the order written.
+pub type GatewayAddresses = List<Address> where it.size > 0
+
+// Where outward traffic starts, and the addresses that replies are sent to.
+pub data Gateway { tower: TowerId, addresses: GatewayAddresses }
 
 pub data Network {
   towers: List<Tower> = [],
@@ -42,7 +45,8 @@ pub spec fn Network.has_true_ids(self) -> Bool {
   })
     and (every customer in @customers { customer.tower < @towers.size })
     and (every family, gateway in @gateways {
-      gateway.tower < @towers.size and gateway.address.family == family
+      gateway.tower < @towers.size
+        and every address in gateway.addresses { address.family == family }
     })
     and every id, tower in @towers {
       every route in tower.routes { @has_true_target(id, route) }

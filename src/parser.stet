@@ -1,8 +1,8 @@
 // Puts a file's statements together into a network, and flags its slips.
 
-import ./addresses { Address, Prefix }
+import ./addresses { Address, Position, Prefix }
 import ./file_rules as rules
-import ./network { Customer, Gateway, Link, Network, Route, Tower, TowerId }
+import ./network { Customer, Gateway, GatewayAddresses, Link, Network, Route, Tower, TowerId }
 import ./statements { Statement }
 
 // Something that's probably a mistake, but doesn't stop the network from being traced.
@@ -154,7 +154,7 @@ fn Parser.add(edit self, lines: [Statement], index: Size) {
     :link(a, b) => @add_link(a, b)
     :route(_, written, via) => @add_route(written.prefix, via)
     :customer(_, written, name) => @add_customer(written.prefix, name)
-    :gateway(address) => @add_gateway(address)
+    :gateway(listed) => @add_gateway(listed)
     :unreadable(why) => fail @bad_line(why)
   }
 }
@@ -187,14 +187,30 @@ fn Parser.add_customer(edit self, block: Prefix, name: Str) {
   @network.towers[tower].routes.push(Route { prefix: block, target: :local(:customer(id)) })
 }
 
-fn Parser.add_gateway(edit self, address: Address) {
+fn Parser.add_gateway(edit self, listed: GatewayAddresses) {
   tower = @enclosing_tower()
-  if @network.gateways.has(address.family) {
-    fail @bad_line("there's already an {address.family.title} gateway")
-  }
+  @check_addresses(listed)
+  family = listed[0].family
+  if @network.gateways.has(family) { fail @bad_line("there's already an {family.title} gateway") }
 
-  @network.gateways[address.family] = Gateway { tower, address }
-  @network.towers[tower].routes.push(Route { prefix: address.alone(), target: :local(:gateway) })
+  @network.gateways[family] = Gateway { tower, addresses: listed }
+  routes = listed.map(address => Route { prefix: address.alone(), target: :local(:gateway) })
+  @network.towers[tower].routes.append(routes)
+}
+
+fn Parser.check_addresses(self, listed: GatewayAddresses) {
+  claim succeeds == rules.can_share_a_gateway(listed)
+
+  var seen = Set<Position>()
+  for index, address in listed {
+    invariant every position in seen {
+      any i in 0..index { listed[i].position == position }
+    }
+
+    if address.family != listed[0].family { fail @bad_line("a gateway can't mix IPv4 and IPv6") }
+    if seen.has(address.position) { fail @bad_line("a gateway can't list an address twice") }
+    seen.add(address.position)
+  }
 }
 
 fn Parser.find_tower(self, name: Str) -> TowerId {

@@ -32,7 +32,7 @@ test "every kind of line is read" {
     links: Set.of([Link { one_end: 0, other_end: 1 }]),
     customers: [Customer { name: "Lake View School", block, tower: 1 }],
     gateways: Map.of_pairs([
-      (addresses.Family.ipv4, Gateway { tower: 0, address: address("192.0.2.1") }),
+      (addresses.Family.ipv4, Gateway { tower: 0, addresses: [address("192.0.2.1")] }),
     ]),
   }
 
@@ -170,4 +170,17 @@ test "a cut word takes its turn among the bad lines" {
 test "only the white space that separates words may come before a comment" {
   expect refusal("tower a{each(" ", "\t")}#b#c") == "accepted"
   expect refusal("tower a\u{a0}#b") == "1: a # needs a space before it"
+}
+
+test "a gateway lists different addresses of one family, on one line" {
+  expect refusal("tower a;gateway ::1 ::2 ::3;gateway 0.0.0.1 0.0.0.2") == "accepted"
+  expect refusal("tower a;gateway ::1 ::2/128") == "2: ::2/128 isn't an IP address"
+  expect refusal("tower a;gateway ::1 ::2;gateway ::3 ::4") == "3: there's already an IPv6 gateway"
+  for mixed in ["::1 0.0.0.1", "1.2.3.4 1.2.3.5 ::ffff:1.2.3.4"] {
+    expect refusal("tower a;gateway {mixed}") == "2: a gateway can't mix IPv4 and IPv6"
+  }
+
+  for repeated in ["1.2.3.4 1.2.3.5 1.2.3.5", "2001:db8::1 2001:db8::2 2001:DB8:0::1"] {
+    expect refusal("tower a;gateway {repeated}") == "2: a gateway can't list an address twice"
+  }
 }

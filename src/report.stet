@@ -2,7 +2,7 @@
 
 import printf
 import ./addresses { Family, Position }
-import ./audit { Finding, Verdict }
+import ./audit { Finding, Reply, Verdict }
 import ./network { Customer, CustomerId, Host, Link, Network }
 import ./parser { Flag, Slip }
 import ./report_rules as rules
@@ -88,7 +88,7 @@ fn customer_rows(
     rows.push(:range(family, range.first, range.last, range.verdict))
     if range.verdict == :healthy { continue }
     rows.push(:other("    out:  {describe(network, range.outward, :customer(id))}"))
-    rows.push(:other("    back: {describe(network, finding.back, :gateway)}"))
+    rows.push(:other("    back: {describe_reply(network, family, finding.back)}"))
   }
 
   rows.push(:other(""))
@@ -152,6 +152,13 @@ fn describe(network: Network, trail: Trail, meant_for: Host) -> Text {
       "{towers} (taken by {other.name}, {addresses.format_prefix(other.block)})"
     }
   }
+}
+
+fn describe_reply(network: Network, family: Family, reply: Reply) -> Text {
+  path = describe(network, reply.trail, :gateway)
+  listed = network.gateways[family].addresses
+  if listed.size == 1 { return path }
+  "{path} for {addresses.format_address(family, listed[reply.to].position)}"
 }
 
 fn summary(flags: [Flag], findings: [Finding]) -> Text {

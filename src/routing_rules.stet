@@ -1,8 +1,8 @@
 // The rules of NOTES.md, written out for claims. Nothing here runs, and none of it calls the code
 // that it judges.
 
-import ./addresses { Family, Position, Prefix }
-import ./audit { Finding, Range, Verdict }
+import ./addresses { Address, Family, Position, Prefix }
+import ./audit { Finding, Range, Reply, Verdict }
 import ./network { CustomerId, Link, Network, Route, Target, TowerId }
 import ./tracer { Trail }
 
@@ -127,6 +127,31 @@ pub spec fn is_uniform(
   }
 }
 
+// A reply from this tower to this address is handed to the gateway.
+pub spec fn reply_arrives(network: Network, down: Link?, from: TowerId, address: Address) -> Bool {
+  any trail: Trail {
+    follows(network, down, from, address.family, address.position, trail)
+      and trail.ending == :delivered(:gateway)
+  }
+}
+
+// It's the first reply that fails, or the first of all if every one arrives.
+pub spec fn is_deciding_reply(
+  network: Network,
+  down: Link?,
+  from: TowerId,
+  listed: [Address],
+  reply: Reply,
+) -> Bool {
+  address = listed.get(reply.to) else return false
+  follows(network, down, from, address.family, address.position, reply.trail)
+    and if reply.trail.ending == :delivered(:gateway) {
+      reply.to == 0 and every other in listed { reply_arrives(network, down, from, other) }
+    } else {
+      every i in 0..reply.to { reply_arrives(network, down, from, listed[i]) }
+    }
+}
+
 // The finding's trails are the ones that this customer's traffic takes, from the gateway and back.
 pub spec fn has_true_trails(
   network: Network,
@@ -137,7 +162,7 @@ pub spec fn has_true_trails(
   customer = network.customers.get(id) else return false
   family = customer.block.family
   gateway = network.gateways.get(family) else return false
-  follows(network, down, customer.tower, family, gateway.address.position, finding.back)
+  is_deciding_reply(network, down, customer.tower, gateway.addresses, finding.back)
     and every range in finding.ranges { is_uniform(network, down, gateway.tower, family, range) }
 }
 

@@ -2,6 +2,7 @@
 
 import ./addresses { Address, Written }
 import ./file_rules as rules
+import ./network { GatewayAddresses }
 
 // A route and a customer begin with the text of their prefix, for a flag to quote.
 pub type Statement =
@@ -10,7 +11,7 @@ pub type Statement =
   | link(a: Str, b: Str)
   | route(text: Str, written: Written, via: Str)
   | customer(text: Str, written: Written, name: Text)
-  | gateway(Address)
+  | gateway(GatewayAddresses)
   | unreadable(why: Text)
 
 // Returns a statement for each line.
@@ -42,12 +43,19 @@ fn read_line(line: Str) -> Statement {
       written = addresses.parse_prefix(text) else return not_a_prefix(text)
       :customer(text, written, words[2..].join(" "))
     }
-    ["gateway", text] => {
-      address = addresses.parse_address(text) else return :unreadable("{text} isn't an IP address")
-      :gateway(address)
-    }
+    ["gateway", _, ..] => read_gateway(words[1..])
     [keyword, ..] => :unreadable("expected {form_of(keyword)}")
   }
+}
+
+fn read_gateway(texts: [Str]) -> Statement {
+  var listed = List<Address>()
+  for text in texts {
+    address = addresses.parse_address(text) else return :unreadable("{text} isn't an IP address")
+    listed.push(address)
+  }
+
+  :gateway(listed)
 }
 
 // The number of the first line whose comment would start in the middle of a word.

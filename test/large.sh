@@ -17,7 +17,7 @@ function add_routes(below, via,  i) {
 BEGIN {
   for (t = 1; t <= towers; t++) {
     print "tower t" t
-    if (t == 1) print "gateway 192.0.2.1"
+    if (t == 1) print "gateway 192.0.2.1 198.51.100.1 203.0.113.9"
     else print "link t" t " t" int(t / 2) "\nroute 0.0.0.0/0 via t" int(t / 2)
     for (i = 0; i < each; i++) print "customer " block(t, i) ".0/24 c" t "." i
     add_routes(2 * t, 2 * t)

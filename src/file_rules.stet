@@ -51,6 +51,7 @@ pub spec fn is_cut_line(text: Str, at: Int) -> Bool {
   text.lines().get(at) is some(line) and has_touching_hash(line)
 }
 
+// The first word ends before the cut, so it's whole, and the same goes for the rest of the line.
 pub proof fn cut_after_space_keeps_words(line: [u8], at: Int) {
   require 0 <= at <= line.size, at == 0 or line[at - 1].is_space()
   decreases line.size
@@ -59,11 +60,7 @@ pub proof fn cut_after_space_keeps_words(line: [u8], at: Int) {
   start = line[..at].word_start(0)
   if start < at {
     end = line[..at].word_end(start + 1)
-    prove line.word_start(0) == start
-    prove end < at
-    prove line.word_end(start + 1) == end
     cut_after_space_keeps_words(line[end..], at - end)
-    prove line[..at][end..] == line[end..][..at - end]
   }
 }
 

@@ -1,7 +1,10 @@
 # Notes
 
 ## Open questions about the spec
-None.
+- **May a `#` follow a no-break space?** Here it's refused. Only ASCII white space separates words, so any other space is
+  part of a word, and the `#` would cut that word short.
+- **Which message does an empty file get with `--down`?** Here a `--down` that names no link is reported before the lack of
+  customers, since a run that was already refused keeps its message. The exit code is 2 either way.
 
 ## Rules that must always hold
 1. At each tower, the longest matching usable prefix decides the next hop.
@@ -39,8 +42,7 @@ None.
 - A link from a tower to itself is refused, and so is a route, a customer or a gateway above the first `tower` line.
 - A line ends with LF or CR LF. One with any other line break in it is refused, even in a comment, since that could hide a
   route. Those are CR, form feed, vertical tab, U+0085, U+2028 and U+2029. The first two may begin or end a line.
-- A line is refused if its first `#` comes directly after anything but the white space that separates words. A no-break
-  space, like any other outside ASCII, is part of a word, so a `#` can't follow it.
+- A line is refused if its first `#` comes directly after anything but the white space that separates words.
 - The file has to be UTF-8. A byte order mark is dropped only at its very start, so joined files may be refused.
 - A prefix needs its length, even if that's /32. An address can't have a zone.
 - A tower's name is one word with no comma, and its case matters.

@@ -72,7 +72,7 @@ text spells, and for how an address is printed.
 - A prefix holds exactly the addresses that begin with its first bits, as many as its length says. So of two that match an
   address, the longer lies inside the shorter.
 - Every prefix with stray host bits is flagged, and so is every route to a tower that there's no link to. No flag is false.
-- A file whose lines can each be read is refused only for a reason in NOTES.md, and always for those.
+- A line that can be read is refused only for a reason in NOTES.md, and a file with such a line is always refused.
 
 **Tracing** (src/routing_rules.stet, claimed of `audit` in src/audit.stet)
 - At each tower of each path, the longest matching usable prefix decides the next hop.

@@ -1,14 +1,11 @@
 # Notes
 
 ## Open questions about the spec
-- **May a `#` follow a no-break space?** Here it's refused. Only ASCII white space separates words, so any other space is
-  part of a word, and the `#` would cut that word short.
-- **Which message does an empty file get with `--down`?** Here a `--down` that names no link is reported before the lack of
-  customers, since a run that was already refused keeps its message. The exit code is 2 either way.
+None.
 
 ## Rules that must always hold
 1. At each tower, the longest matching usable prefix decides the next hop.
-2. The reported ranges cover each customer block exactly once.
+2. The reported ranges cover each customer block exactly once. Rule 12 says what the sections of `--each-link` cover.
 3. A range is healthy only when its outward path arrives, and replies arrive for every address that its gateway lists.
 4. The path shown for a range is the path of every address in it, and not just of the first.
 5. No path crosses the link that's down, or a link that doesn't exist.
@@ -18,6 +15,11 @@
 9. A report exits with 0 only if it has no flag, and every range is healthy.
 10. No word of a line that's accepted is cut short by a `#`.
 11. A report that exits with 0 has traced at least one customer block.
+12. Under each link that `--each-link` tries, the ranges and cut-off blocks cover every address that it hurts exactly once,
+    and no range holds an address that it doesn't hurt.
+13. No path shown under a link crosses that link, or the one that `--down` names.
+14. With `--each-link`, exit code 0 means that there's no flag, and that every range is healthy at the start and stays so
+    whichever one link is lost.
 
 ## Other rules
 - Traffic starts at the gateway's tower. Replies go from the customer's tower to each address that the gateway lists.
@@ -38,14 +40,25 @@
 - An IPv4-mapped prefix, such as `::ffff:10.0.0.0/120`, is IPv6, and never matches IPv4 traffic.
 - The first line that can't be read stops the run, with no report. So does a tower that's unknown or declared twice, a
   second gateway for a family, or a customer whose family has none.
-- A file with no `customer` line is refused, even if it has flags. A bad line or a bad `--down` is named first.
+- A file with no `customer` line is refused, even if it has flags. A bad line or a bad `--down` is named before the
+  lack of customers.
 - A link from a tower to itself is refused, and so is a route, a customer or a gateway above the first `tower` line.
 - A line ends with LF or CR LF. One with any other line break in it is refused, even in a comment, since that could hide a
   route. Those are CR, form feed, vertical tab, U+0085, U+2028 and U+2029. The first two may begin or end a line.
-- A line is refused if its first `#` comes directly after anything but the white space that separates words.
+- A line is refused if its first `#` comes directly after anything but the ASCII white space that separates words. So a
+  `#` after a no-break space is refused.
 - The file has to be UTF-8. A byte order mark is dropped only at its very start, so joined files may be refused.
 - A prefix needs its length, even if that's /32. An address can't have a zone.
 - A tower's name is one word with no comma, and its case matters.
 - A link that's written twice is one link, and `--down` takes it down in both directions.
 - `--down` is refused if it's given twice, or if the two towers have no link.
 - `--faults` hides healthy ranges, but the last line still counts them.
+- `--each-link` tries each link once, apart from the one that `--down` names, and calls it `A,B` as it was first written.
+- Links are ranked by blocks hurt, most first, and then in the order first written. A link's blocks are in file order.
+- An address that's faulty at the start isn't shown under any link, whatever becomes of it. So a block with no healthy
+  address is never hurt, cut off or at risk.
+- Where blocks overlap, an address is hurt only in the block that it's healthy for. A cut-off heading names the whole block,
+  and stands for just its addresses that were healthy.
+- Adjacent hurt addresses that now take the same outward path are one range, even if their paths differed at the start.
+- The blocks hurt include those cut off. A block that several links hurt is at risk once.
+- `--faults` hides the lines of harmless links, but the last line still counts them.

@@ -18,7 +18,7 @@ pub data Reply { to: Size, trail: Trail }
 pub data Finding { ranges: List<Range>, back: Reply }
 
 // Returns a finding for each customer, in the same order.
-pub fn audit(network: Network, down: Link?) -> List<Finding> {
+pub fn audit(network: Network, down: [Link]) -> List<Finding> {
   proved require network.is_traceable()
   claim terminates
   claim never panics
@@ -40,7 +40,7 @@ pub fn audit(network: Network, down: Link?) -> List<Finding> {
   findings
 }
 
-pub spec fn is_sound(network: Network, down: Link?, id: CustomerId, finding: Finding) -> Bool {
+pub spec fn is_sound(network: Network, down: [Link], id: CustomerId, finding: Finding) -> Bool {
   id < network.customers.size
     and rules.covers_once(finding.ranges, network.customers[id].block)
     and rules.are_widest(finding.ranges)
@@ -150,7 +150,7 @@ fn judge(id: CustomerId, outward: Trail, back: Trail) -> Verdict {
 // the reply that's kept ends at the gateway's.
 pub proof fn healthy_means_reachable(
   network: Network,
-  down: Link?,
+  down: [Link],
   id: CustomerId,
   finding: Finding,
   range: Range,
@@ -179,7 +179,7 @@ pub proof fn healthy_means_reachable(
 // give a reply to one, it ends with the gateway, at the gateway's own tower.
 pub proof fn healthy_means_every_reply_arrives(
   network: Network,
-  down: Link?,
+  down: [Link],
   id: CustomerId,
   finding: Finding,
   address: Address,

@@ -5,7 +5,7 @@ fn verdicts(hub: Str, spoke: Str) -> List<Text> {
   text = "link hub spoke;tower hub;gateway 192.0.2.1;gateway 2001:db8::1;{hub};tower spoke;{spoke}"
   parsed = parser.parse(text.replace(";", "\n")).network
   var lines = List<Text>()
-  for id, finding in audit(parsed, none) {
+  for id, finding in audit(parsed, []) {
     customer = parsed.customers[id]
     for range in finding.ranges {
       first = addresses.format_address(customer.block.family, range.first)

@@ -226,7 +226,7 @@ pub spec fn is_true_flag(network: Network, lines: [Statement], flag: Flag) -> Bo
     :no_link(tower, neighbor) => lines[at] is :route(_, _, via)
       and tower == tower_of(lines, at)
       and is_named(network.towers, neighbor, via)
-      and not is_up(network, none, tower, neighbor)
+      and not is_up(network, [], tower, neighbor)
   }
 }
 

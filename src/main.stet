@@ -41,7 +41,7 @@ fn read_network(file: cli.FileOrDash) -> parser.Parsed {
 spec fn is_link_named(network: Network, link: Link, ends: Str) -> Bool {
   link.one_end < network.towers.size
     and link.other_end < network.towers.size
-    and routing_rules.is_up(network, none, link.one_end, link.other_end)
+    and routing_rules.is_up(network, [], link.one_end, link.other_end)
     and ends.parts(',') == [network.towers[link.one_end].name, network.towers[link.other_end].name]
 }
 
@@ -80,8 +80,8 @@ spec fn has_reported(options: Options, is_all_clear: Bool) -> Bool {
       identical(audited, parsed.network)
         and findings.size > 0
         and (match options.down {
-          none => down is none
-          some(ends) => down is some(link) and is_link_named(audited, link, ends)
+          none => down.size == 0
+          some(ends) => down.size == 1 and is_link_named(audited, down[0], ends)
         })
         and is_all_clear == report_rules.is_faultless(parsed.flags, findings)
         and any report.render(network, _, flags, shown, only_faults) returned lines {
@@ -100,7 +100,8 @@ fn run(options: Options) -> Bool {
   claim if succeeds { has_reported(options, result) }
 
   parsed = read_network(options.file)
-  down = options.down.map(ends => find_link(parsed.network, ends))
+  var down = List<Link>()
+  if options.down is some(ends) { down.push(find_link(parsed.network, ends)) }
   if parsed.network.customers.is_empty() { fail Failure.bad_input("the file has no customers") }
 
   findings = audit.audit(parsed.network, down)

@@ -18,7 +18,7 @@ pub type Row =
 // Returns the lines of the report.
 pub fn render(
   network: Network,
-  down: Link?,
+  down: [Link],
   flags: [Flag],
   findings: [Finding],
   only_faults: Bool,
@@ -42,7 +42,7 @@ pub fn render(
 
 fn lay_out(
   network: Network,
-  down: Link?,
+  down: [Link],
   flags: [Flag],
   findings: [Finding],
   only_faults: Bool,
@@ -51,7 +51,7 @@ fn lay_out(
 
   var rows = flags.map(flag => Row.flag(flag))
   if not rows.is_empty() { rows.push(:other("")) }
-  if down is some(link) {
+  for link in down {
     (a, b) = (network.towers[link.one_end].name, network.towers[link.other_end].name)
     rows.push(:other("The link between {a} and {b} is down."))
     rows.push(:other(""))

@@ -14,16 +14,15 @@ spec fn joins(link: Link, a: TowerId, b: TowerId) -> Bool {
   (link.one_end == a and link.other_end == b) or (link.one_end == b and link.other_end == a)
 }
 
-// There's a radio link between the towers, and it isn't the one that's down.
-pub spec fn is_up(network: Network, down: Link?, a: TowerId, b: TowerId) -> Bool {
-  (any link in network.links { joins(link, a, b) })
-    and not (down is some(link) and joins(link, a, b))
+// There's a radio link between the towers, and it isn't one of those that are down.
+pub spec fn is_up(network: Network, down: [Link], a: TowerId, b: TowerId) -> Bool {
+  (any link in network.links { joins(link, a, b) }) and not (any link in down { joins(link, a, b) })
 }
 
 // The tower could send traffic of this family by this route.
 pub spec fn is_usable(
   network: Network,
-  down: Link?,
+  down: [Link],
   tower: TowerId,
   family: Family,
   route: Route,
@@ -44,7 +43,7 @@ pub spec fn beats(a: Route, a_index: Int, b: Route, b_index: Int) -> Bool {
 // The tower sends this address to `target`, or has no route for it if that's none.
 pub spec fn sends(
   network: Network,
-  down: Link?,
+  down: [Link],
   tower: TowerId,
   family: Family,
   position: Position,
@@ -74,7 +73,7 @@ pub spec fn sends(
 // says. A loop is shown once, as far as the hop that closes it.
 pub spec fn follows(
   network: Network,
-  down: Link?,
+  down: [Link],
   from: TowerId,
   family: Family,
   position: Position,
@@ -97,7 +96,7 @@ pub spec fn follows(
 }
 
 // Every hop is over a link that's up, including the one that closes a loop.
-pub spec fn stays_on_air(network: Network, down: Link?, trail: Trail) -> Bool {
+pub spec fn stays_on_air(network: Network, down: [Link], trail: Trail) -> Bool {
   towers = trail.towers
   towers.size > 0
     and (every i in 1..towers.size { is_up(network, down, towers[i - 1], towers[i]) })
@@ -115,7 +114,7 @@ pub spec fn covers_once(ranges: [Range], block: Prefix) -> Bool {
 // Every address in the range takes the range's outward trail.
 pub spec fn is_uniform(
   network: Network,
-  down: Link?,
+  down: [Link],
   from: TowerId,
   family: Family,
   range: Range,
@@ -128,7 +127,7 @@ pub spec fn is_uniform(
 }
 
 // A reply from this tower to this address is handed to the gateway.
-pub spec fn reply_arrives(network: Network, down: Link?, from: TowerId, address: Address) -> Bool {
+pub spec fn reply_arrives(network: Network, down: [Link], from: TowerId, address: Address) -> Bool {
   any trail: Trail {
     follows(network, down, from, address.family, address.position, trail)
       and trail.ending == :delivered(:gateway)
@@ -138,7 +137,7 @@ pub spec fn reply_arrives(network: Network, down: Link?, from: TowerId, address:
 // It's the first reply that fails, or the first of all if every one arrives.
 pub spec fn is_deciding_reply(
   network: Network,
-  down: Link?,
+  down: [Link],
   from: TowerId,
   listed: [Address],
   reply: Reply,
@@ -155,7 +154,7 @@ pub spec fn is_deciding_reply(
 // The finding's trails are the ones that this customer's traffic takes, from the gateway and back.
 pub spec fn has_true_trails(
   network: Network,
-  down: Link?,
+  down: [Link],
   id: CustomerId,
   finding: Finding,
 ) -> Bool {
@@ -192,7 +191,7 @@ pub spec fn are_widest(ranges: [Range]) -> Bool {
 // A tower has one way to send an address.
 proof fn sends_one_way(
   network: Network,
-  down: Link?,
+  down: [Link],
   tower: TowerId,
   family: Family,
   position: Position,
@@ -208,7 +207,7 @@ proof fn sends_one_way(
 // shown to loop or vanish, and a trail can't be cut short or padded.
 pub proof fn has_one_trail(
   network: Network,
-  down: Link?,
+  down: [Link],
   from: TowerId,
   family: Family,
   position: Position,
@@ -245,7 +244,7 @@ spec fn hop_after(trail: Trail, count: Int) -> Target? {
 // Two trails for one address agree on their first `count` towers.
 proof fn start_alike(
   network: Network,
-  down: Link?,
+  down: [Link],
   from: TowerId,
   family: Family,
   position: Position,

@@ -14,10 +14,10 @@ pub data Trail { towers: List<TowerId>, ending: Ending }
 // Every address from the one that was traced through `last` takes this trail.
 pub data Traced { trail: Trail, last: Position }
 
-// The tables that the towers use for one family of addresses while a link is down, or none is.
+// The tables that the towers use for one family of addresses while the links in `down` are down.
 pub type Tracer {
   pub readonly network: Network,
-  pub readonly down: Link?,
+  pub readonly down: List<Link>,
   pub readonly family: Family,
   tables: List<PrefixTable>,
 }
@@ -26,7 +26,7 @@ pub type Tracer {
 
 spec fn is_table_of(
   network: Network,
-  down: Link?,
+  down: [Link],
   tower: TowerId,
   family: Family,
   table: PrefixTable,
@@ -39,7 +39,7 @@ spec fn is_table_of(
     }
 }
 
-pub fn Tracer.new(network: Network, down: Link?, family: Family) -> Tracer {
+pub fn Tracer.new(network: Network, down: [Link], family: Family) -> Tracer {
   claim identical(result.network, network), result.down == down, result.family == family
 
   var tables = List<PrefixTable>()
@@ -55,11 +55,11 @@ pub fn Tracer.new(network: Network, down: Link?, family: Family) -> Tracer {
   Tracer { network, down, family, tables }
 }
 
-fn works(network: Network, down: Link?, tower: TowerId, route: Route) -> Bool {
+fn works(network: Network, down: [Link], tower: TowerId, route: Route) -> Bool {
   :neighbor(next) = route.target else return true
   network.has_link(tower, next)
-    and down != Link { one_end: tower, other_end: next }
-    and down != Link { one_end: next, other_end: tower }
+    and not down.has(Link { one_end: tower, other_end: next })
+    and not down.has(Link { one_end: next, other_end: tower })
 }
 
 // The tower treats every address from the one asked about through `last` this way.

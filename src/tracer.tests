@@ -19,7 +19,7 @@ const triangle = """
   tower island
   """
 
-fn traced(text: Str, down: Link? = none) -> Traced {
+fn traced(text: Str, down: [Link] = []) -> Traced {
   address = addresses.parse_address(text) else panic("it's valid")
   Tracer.new(parser.parse(triangle).network, down, address.family).trace(0, address.position)
 }
@@ -43,11 +43,16 @@ test "a route never matches the other family" {
 
 test "a backup route takes over when a link is down, whichever end is named first" {
   down = each(Link { one_end: 0, other_end: 1 }, Link { one_end: 1, other_end: 0 })
-  expect traced("10.0.0.7", down).trail
+  expect traced("10.0.0.7", [down]).trail
     == Trail { towers: [0, 2], ending: :delivered(:customer(0)) }
 }
 
 test "a tower doesn't know that a link further on is down" {
   down = Link { one_end: 1, other_end: 2 }
-  expect traced("10.0.0.7", down).trail == Trail { towers: [0, 1], ending: :no_route }
+  expect traced("10.0.0.7", [down]).trail == Trail { towers: [0, 1], ending: :no_route }
+}
+
+test "a route and its backup can both be down" {
+  down = [Link { one_end: 0, other_end: 1 }, Link { one_end: 2, other_end: 0 }]
+  expect traced("10.0.0.7", down).trail == Trail { towers: [0], ending: :no_route }
 }

@@ -43,16 +43,37 @@ pub fn Tracer.new(network: Network, down: [Link], family: Family) -> Tracer {
   claim identical(result.network, network), result.down == down, result.family == family
 
   var tables = List<PrefixTable>()
-  for id, tower in network.towers {
+  for id in 0..network.towers.size {
     invariant tables.size == id
     invariant every done, table in tables { is_table_of(network, down, done, family, table) }
 
-    usable =
-      tower.routes.map(route => route.prefix.family == family and works(network, down, id, route))
-    tables.push(PrefixTable.new(tower.routes, usable))
+    tables.push(table_of(network, down, id, family))
   }
 
   Tracer { network, down, family, tables }
+}
+
+// A tower knows only of its own links, so this rebuilds just the tables at the ends of those that
+// go down or come back up.
+pub fn Tracer.set_down(edit self, down: [Link]) {
+  claim identical(@network, old @network), @down == down, @family == old @family
+
+  changed = down.filter(link => not @down.has(link)) + @down.filter(link => not down.has(link))
+  for id in 0..@tables.size {
+    if changed.any(link => link.one_end == id or link.other_end == id) {
+      @tables[id] = table_of(@network, down, id, @family)
+    }
+  }
+
+  @down = down
+}
+
+fn table_of(network: Network, down: [Link], tower: TowerId, family: Family) -> PrefixTable {
+  claim is_table_of(network, down, tower, family, result)
+
+  routes = network.towers[tower].routes
+  usable = routes.map(route => route.prefix.family == family and works(network, down, tower, route))
+  PrefixTable.new(routes, usable)
 }
 
 fn works(network: Network, down: [Link], tower: TowerId, route: Route) -> Bool {

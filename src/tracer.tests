@@ -56,3 +56,17 @@ test "a route and its backup can both be down" {
   down = [Link { one_end: 0, other_end: 1 }, Link { one_end: 2, other_end: 0 }]
   expect traced("10.0.0.7", down).trail == Trail { towers: [0], ending: :no_route }
 }
+
+test "a tracer whose links go down and come back traces like a new one" (masks: List<u8>) {
+  triangle_network = parser.parse(triangle).network
+  address = addresses.parse_address("10.0.0.7") else panic("it's valid")
+  var tracer = Tracer.new(triangle_network, [], :ipv4)
+  for mask in masks {
+    down = triangle_network.links.keys().filter(link => ((mask >> link.one_end) & 1) == 1)
+    tracer.set_down(down)
+    fresh = Tracer.new(triangle_network, down, :ipv4)
+    for from in 0..triangle_network.towers.size {
+      expect tracer.trace(from, address.position) == fresh.trace(from, address.position)
+    }
+  }
+}

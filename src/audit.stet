@@ -1,6 +1,6 @@
 // Divides each customer's block into ranges that behave alike, and judges each one.
 
-import ./addresses { Address, Position, Prefix }
+import ./addresses { Address, Position }
 import ./network { CustomerId, GatewayAddresses, Link, Network, TowerId }
 import ./routing_rules as rules
 import ./tracer { Tracer, Trail }
@@ -42,7 +42,11 @@ pub fn audit(network: Network, down: [Link]) -> List<Finding> {
 
 pub spec fn is_sound(network: Network, down: [Link], id: CustomerId, finding: Finding) -> Bool {
   id < network.customers.size
-    and rules.covers_once(finding.ranges, network.customers[id].block)
+    and rules.covers_once(
+      finding.ranges,
+      network.customers[id].block.first,
+      network.customers[id].block.last,
+    )
     and rules.are_widest(finding.ranges)
     and rules.has_true_trails(network, down, id, finding)
     and rules.stays_on_air(network, down, finding.back.trail)
@@ -62,7 +66,25 @@ fn audit_customer(tracer: Tracer, id: CustomerId) -> Finding {
   gateway =
     tracer.network.gateways.get(tracer.family) else panic("a traceable network has this gateway")
   back = deciding_reply(tracer, customer.tower, gateway.addresses)
-  ranges = divide(tracer, gateway.tower, customer.block, id, back.trail)
+  ranges = divide(tracer, gateway.tower, customer.block.first, customer.block.last, id, back.trail)
+  Finding { ranges, back }
+}
+
+// Traces again the addresses that were healthy in `start`, and keeps those that no longer are.
+pub fn new_faults(tracer: Tracer, id: CustomerId, start: Finding) -> Finding {
+  proved require tracer.network.is_traceable(), id < tracer.network.customers.size
+  proved require tracer.network.customers[id].block.family == tracer.family
+
+  gateway = tracer.network.gateways[tracer.family]
+  back = deciding_reply(tracer, tracer.network.customers[id].tower, gateway.addresses)
+  var ranges = List<Range>()
+  for was in start.ranges {
+    if was.verdict != :healthy { continue }
+    for range in divide(tracer, gateway.tower, was.first, was.last, id, back.trail) {
+      if range.verdict != :healthy { add_range(edit ranges, range) }
+    }
+  }
+
   Finding { ranges, back }
 }
 
@@ -91,25 +113,27 @@ fn deciding_reply(tracer: Tracer, from: TowerId, listed: GatewayAddresses) -> Re
 fn divide(
   tracer: Tracer,
   from: TowerId,
-  block: Prefix,
+  first: Position,
+  last: Position,
   id: CustomerId,
   back: Trail,
 ) -> List<Range> {
-  claim rules.covers_once(result, block), rules.are_widest(result)
+  proved require first <= last
+  claim rules.covers_once(result, first, last), rules.are_widest(result)
   claim every range in result {
     rules.is_uniform(tracer.network, tracer.down, from, tracer.family, range)
       and rules.stays_on_air(tracer.network, tracer.down, range.outward)
       and range.verdict == judge(id, range.outward, back)
   }
 
-  var ranges = List<Range>(), next = block.first
+  var ranges = List<Range>(), next = first
   loop {
-    decreases block.last - next
-    invariant block.first <= next <= block.last, rules.are_widest(ranges)
+    decreases last - next
+    invariant first <= next <= last, rules.are_widest(ranges)
     invariant if ranges.last() is some(previous) { previous.last + 1 == next }
     invariant every position: Position {
       ranges.count(range => range.first <= position <= range.last)
-        == if block.first <= position < next { 1 } else { 0 }
+        == if first <= position < next { 1 } else { 0 }
     }
 
     invariant every range in ranges {
@@ -119,20 +143,26 @@ fn divide(
     }
 
     traced = tracer.trace(from, next)
-    last = min(traced.last, block.last)
-
-    // Different routes may lead the same way, and then they make one range.
-    var first = next
-    if ranges.last() is some(previous) and previous.outward == traced.trail {
-      first = previous.first
-      _ = ranges.pop()
-    }
-
+    end = min(traced.last, last)
     verdict = judge(id, traced.trail, back)
-    ranges.push(Range { first, last, outward: traced.trail, verdict })
-    if last == block.last { return ranges }
-    next = last + 1
+    add_range(edit ranges, Range { first: next, last: end, outward: traced.trail, verdict })
+    if end == last { return ranges }
+    next = end + 1
   }
+}
+
+// Different routes may lead the same way, and then adjacent addresses make one range.
+fn add_range(edit ranges: List<Range>, take range: Range) {
+  var first = range.first
+  if ranges.last() is some(previous)
+      and previous.last < first
+      and previous.last + 1 == first
+      and previous.outward == range.outward {
+    first = previous.first
+    _ = ranges.pop()
+  }
+
+  ranges.push(Range { ..range, first })
 }
 
 // A fault on the way out is named first, since nothing can be answered until it's mended.

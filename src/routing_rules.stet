@@ -103,11 +103,11 @@ pub spec fn stays_on_air(network: Network, down: [Link], trail: Trail) -> Bool {
     and if trail.ending is :loops_to(next) { is_up(network, down, towers[towers.size - 1], next) }
 }
 
-// Each address of the block is in exactly one range, and no other address is in any.
-pub spec fn covers_once(ranges: [Range], block: Prefix) -> Bool {
+// Each address from `first` through `last` is in exactly one range, and no other address is in any.
+pub spec fn covers_once(ranges: [Range], first: Position, last: Position) -> Bool {
   every position: Position {
     ranges.count(range => range.first <= position <= range.last)
-      == if holds(block, position) { 1 } else { 0 }
+      == if first <= position <= last { 1 } else { 0 }
   }
 }
 

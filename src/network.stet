@@ -19,6 +19,8 @@ pub data Tower { name: Text, routes: List<Route> = [] }
 // A radio link works in both directions, so the order of its ends means nothing.
 pub data Link { one_end: TowerId, other_end: TowerId }
 
+pub fn Link.reversed(self) -> Link { Link { one_end: @other_end, other_end: @one_end } }
+
 pub data Customer { name: Text, block: Prefix, tower: TowerId }
 
 // A gateway's own address and the outside ones that are reached through it, in the order written.

@@ -1,13 +1,15 @@
-// towertrace [--down A,B] [--faults] FILE
+// towertrace [--down A,B] [--each-link] [--faults] FILE
 //
-// Exits with 0 if all is well, 1 if a range isn't healthy or a line is flagged, 2 if the command
-// line or the file can't be used, and 3 if the report couldn't be written.
+// Exits with 0 if all is well, 1 if a range isn't healthy, a line is flagged or a link that's tried
+// is harmful, 2 if the command line or the file can't be used, and 3 if the report couldn't be
+// written.
 
 import cli
 import io
 import system
 import ./audit
 import ./network { Link, Network, TowerId }
+import ./outages
 import ./parser
 import ./report
 import ./report_rules
@@ -17,7 +19,8 @@ import ./routing_rules
 data Options {
   file: cli.FileOrDash,  // the towers, links and routes, or - for standard input
   down: Text?,           // take down the radio link between these two towers
-  faults: Bool,          // leave out the healthy ranges
+  each_link: Bool,       // then show whom the loss of each link would hurt
+  faults: Bool,          // leave out the healthy ranges and the harmless links
 }
 
 Options is cli.Cli { file as "FILE", down as "--down A,B" }
@@ -105,9 +108,16 @@ fn run(options: Options) -> Bool {
   if parsed.network.customers.is_empty() { fail Failure.bad_input("the file has no customers") }
 
   findings = audit.audit(parsed.network, down)
-  lines = report.render(parsed.network, down, parsed.flags, findings, options.faults)
+  var lines = report.render(parsed.network, down, parsed.flags, findings, options.faults)
+  var is_all_clear = report.is_all_clear(parsed.flags, findings)
+  if options.each_link {
+    trials = outages.try_each_link(parsed.network, down, findings)
+    lines.append(report.render_trials(parsed.network, trials, options.faults))
+    if trials.any(trial => trial.is_harmful()) { is_all_clear = false }
+  }
+
   print_lines(lines) catch e { fail Failure.write_failed("the report is incomplete: {e}") }
-  report.is_all_clear(parsed.flags, findings)
+  is_all_clear
 }
 
 fn report_error(exit_code: u8, message: Str) -> u8 {

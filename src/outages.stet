@@ -13,6 +13,8 @@ pub data Hurt { customer: CustomerId, harm: Harm }
 // The blocks that the loss of one link hurts, in file order.
 pub data Trial { link: Link, hurt: List<Hurt> }
 
+pub fn Trial.is_harmful(self) -> Bool { not @hurt.is_empty() }
+
 // Returns a trial for each link that's up, with those that hurt the most blocks first. `start` is
 // the audit of the network with the links in `down` down, and they stay down throughout.
 pub fn try_each_link(network: Network, down: [Link], start: [Finding]) -> List<Trial> {

@@ -4,6 +4,7 @@ import printf
 import ./addresses { Family, Position }
 import ./audit { Finding, Reply, Verdict }
 import ./network { Customer, CustomerId, Host, Link, Network }
+import ./outages { Trial }
 import ./parser { Flag, Slip }
 import ./report_rules as rules
 import ./tracer { Trail }
@@ -11,7 +12,9 @@ import ./tracer { Trail }
 // One line of the report. Those that claims are about stay as data until the end.
 pub type Row =
   | flag(Flag)
+  | without(Link)
   | heading(CustomerId)
+  | cut_off(CustomerId)
   | range(family: Family, first: Position, last: Position, verdict: Verdict)
   | other(Text)
 
@@ -28,7 +31,17 @@ pub fn render(
       and rules.are_lines_of(rows, result)
   }
 
-  rows = lay_out(network, down, flags, findings, only_faults)
+  lines_of(network, lay_out(network, down, flags, findings, only_faults))
+}
+
+// Returns the lines that --each-link adds to the report.
+pub fn render_trials(network: Network, trials: [Trial], only_faults: Bool) -> List<Text> {
+  lines_of(network, lay_out_trials(network, trials, only_faults))
+}
+
+fn lines_of(network: Network, rows: [Row]) -> List<Text> {
+  claim rules.are_lines_of(rows, result)
+
   var lines = List<Text>()
   for index, row in rows {
     invariant lines.size == index
@@ -67,6 +80,30 @@ fn lay_out(
   rows
 }
 
+fn lay_out_trials(network: Network, trials: [Trial], only_faults: Bool) -> List<Row> {
+  var rows: List<Row> = [:other("")]
+  for trial in trials { rows.append(section_rows(network, trial)) }
+  for trial in trials {
+    if trial.is_harmful() or not only_faults { rows.push(:other(tally(network, trial))) }
+  }
+
+  rows.push(:other(trials_summary(trials)))
+  rows
+}
+
+fn section_rows(network: Network, trial: Trial) -> List<Row> {
+  if not trial.is_harmful() { return [] }
+  var rows: List<Row> = [:without(trial.link), :other("")]
+  for hurt in trial.hurt {
+    rows.append(match hurt.harm {
+      :cut_off => [:cut_off(hurt.customer), :other("")]
+      :faults(finding) => customer_rows(network, hurt.customer, finding, false)
+    })
+  }
+
+  rows
+}
+
 fn customer_rows(
   network: Network,
   id: CustomerId,
@@ -101,7 +138,10 @@ fn line_of(network: Network, row: Row) -> Text {
   // Names come from the file, and mustn't be able to redraw the terminal.
   match row {
     :flag(flag) => "line {flag.line}: {printf.replace_control_chars(explain(network, flag.slip))}"
+    :without(link) => printf.replace_control_chars("Without {link_name(network, link)}:")
     :heading(id) => printf.replace_control_chars(heading(network, network.customers[id]))
+    :cut_off(id) =>
+      printf.replace_control_chars("{heading(network, network.customers[id])} (cut off)")
     :other(text) => printf.replace_control_chars(text)
     :range(family, first, last, verdict) => {
       (from, to) = (addresses.format_address(family, first), addresses.format_address(family, last))
@@ -131,6 +171,10 @@ fn explain(network: Network, slip: Slip) -> Text {
 fn heading(network: Network, customer: Customer) -> Text {
   tower = network.towers[customer.tower].name
   "{customer.name}: {addresses.format_prefix(customer.block)} at {tower}"
+}
+
+fn link_name(network: Network, link: Link) -> Text {
+  "{network.towers[link.one_end].name},{network.towers[link.other_end].name}"
 }
 
 table words_for(verdict: Verdict) -> Str {
@@ -176,4 +220,17 @@ fn summary(flags: [Flag], findings: [Finding]) -> Text {
 
 fn count(findings: [Finding], verdict: Verdict) -> Int {
   findings.sum(finding => finding.ranges.count(range => range.verdict == verdict))
+}
+
+fn tally(network: Network, trial: Trial) -> Text {
+  blocks = trial.hurt.size.with_noun("block", "blocks")
+  cut_off = trial.hurt.count(hurt => hurt.harm is :cut_off).with_commas()
+  "{link_name(network, trial.link)}: {blocks} hurt, {cut_off} cut off"
+}
+
+fn trials_summary(trials: [Trial]) -> Text {
+  links = trials.size.with_noun("link", "links")
+  harmful = trials.count(trial => trial.is_harmful()).with_commas()
+  at_risk = Set.of(trials.flat_map(trial => trial.hurt.map(hurt => hurt.customer)))
+  "{links} tried, {harmful} harmful. {at_risk.size.with_noun("block", "blocks")} at risk."
 }

@@ -54,7 +54,7 @@ pub spec fn is_line_of(row: Row, line: Text) -> Bool {
       }
     }
     :flag(flag) => line.starts_with("line {flag.line}: ") and is_plain(line)
-    :heading(_) | :other(_) => is_plain(line)
+    :without(_) | :heading(_) | :cut_off(_) | :other(_) => is_plain(line)
   }
 }
 

@@ -181,12 +181,20 @@ fn World.file(self) -> (Text, List<Text>) {
   (file.join("\n"), flags)
 }
 
+// All of a gateway's addresses are written where its first one is.
+fn World.written_at(self, index: Int) -> Int {
+  if @lines[index].kind != :gateway { return index }
+  @gateway_lines(@lines[index].block.spot.is_ipv6)[0]
+}
+
 // Tries the longest prefixes first.
 fn World.deciding_line(self, tower: Int, spot: Spot) -> Int? {
   matching = List
     .filled_by(@lines.size, index => index)
     .filter(index => @lines[index].tower == tower and @lines[index].block.has(spot))
-    .sorted_by(index => (-@lines[index].block.length, @lines[index].kind is :route(_)))
+    .sorted_by(
+      index => (-@lines[index].block.length, @lines[index].kind is :route(_), @written_at(index))
+    )
   for index in matching {
     :route(via) = @lines[index].kind else return index
     if @is_linked(tower, via) and @down != (tower, via) and @down != (via, tower) { return index }
@@ -285,6 +293,15 @@ test "the report matches the model's" (seed: u64) with scenarios {
       if world.down is some((a, b)) { arguments.add(" --down t{a},t{b}") }
       expect run_command(arguments, input: world.file().0) == world.expected()
     }
+  })
+}
+
+test "a gateway's last address beats an equal block that's written below it" with scenarios {
+  world = random_world(8939218412881783327, :top)
+  expect world.expected().stdout.contains("fff0: vanishes\n    out:  t0 (taken by the gateway)")
+  scenarios.run(main.main, autostart: false, () => {
+    expect run_command("-", input: world.file().0).stdout
+      .contains("fff0: vanishes\n    out:  t0 (taken by the gateway)")
   })
 }
 

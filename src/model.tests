@@ -21,6 +21,7 @@ data World {
   down: (Int, Int)?,
   lines: List<Line>,
   only_faults: Bool,
+  lost: (Int, Int)? = none,  // The link that --each-link is trying.
 }
 
 // Most of a world's prefixes begin with one stem and differ in the next four bits, so that they
@@ -141,6 +142,12 @@ fn World.pieces(self, block: Block) -> List<Block> {
 
 fn World.is_linked(self, a: Int, b: Int) -> Bool { @links.has((a, b)) or @links.has((b, a)) }
 
+fn is_between(link: (Int, Int)?, a: Int, b: Int) -> Bool { link == (a, b) or link == (b, a) }
+
+fn World.works(self, a: Int, b: Int) -> Bool {
+  @is_linked(a, b) and not is_between(@down, a, b) and not is_between(@lost, a, b)
+}
+
 // The lines that stand for one family's gateway.
 fn World.gateway_lines(self, is_ipv6: Bool) -> List<Int> {
   List
@@ -197,7 +204,7 @@ fn World.deciding_line(self, tower: Int, spot: Spot) -> Int? {
     )
   for index in matching {
     :route(via) = @lines[index].kind else return index
-    if @is_linked(tower, via) and @down != (tower, via) and @down != (via, tower) { return index }
+    if @works(tower, via) { return index }
   }
 
   none
@@ -228,8 +235,10 @@ fn verdict_of(out: Str, backs: [Text]) -> Text {
   if backs.all(back => back.ends_with("(arrives)")) { "healthy" } else { "no way back" }
 }
 
-// Adds one customer's part of the report, and the verdict of each of its ranges.
-fn World.report_customer(self, index: Int, edit report: Text, edit verdicts: List<Text>) {
+data Fate { piece: Block, verdict: Text, out: Text, back: Text }
+
+// What happens to each piece of one customer's block.
+fn World.fates(self, index: Int) -> List<Fate> {
   customer = @lines[index]
   first = customer.block.first()
   goals = @gateway_lines(first.is_ipv6)
@@ -237,25 +246,35 @@ fn World.report_customer(self, index: Int, edit report: Text, edit verdicts: Lis
   chosen = backs.find_where(path => not path.ends_with("(arrives)")) else 0
   gateway = @lines[goals[chosen]]
   back = backs[chosen] + if goals.size > 1 { " for {gateway.block.spot.text()}" } else { "" }
-  pieces = @pieces(customer.block)
-  outs = pieces.map(piece => @walk(gateway.tower, piece.first(), index))
-  var shown = "", start = 0
-  for i, out in outs {
-    if i + 1 < outs.size and outs[i + 1] == out { continue }
-    verdict = verdict_of(out, backs)
-    title = "  {pieces[start].first().text()} - {pieces[i].last().text()}: {verdict}\n"
-    if verdict != "healthy" {
-      shown.add("{title}    out:  {out}\n    back: {back}\n")
-    } else if not @only_faults {
-      shown.add(title)
-    }
+  @pieces(customer.block).map(piece => {
+    out = @walk(gateway.tower, piece.first(), index)
+    Fate { piece, verdict: verdict_of(out, backs), out, back }
+  })
+}
 
-    verdicts.push(verdict)
+fn range_text(first: Fate, last: Fate) -> Text {
+  title = "  {first.piece.first().text()} - {last.piece.last().text()}: {last.verdict}\n"
+  if last.verdict == "healthy" { return title }
+  "{title}    out:  {last.out}\n    back: {last.back}\n"
+}
+
+fn World.heading(self, index: Int) -> Text {
+  "c{index}: {@lines[index].block.masked()} at t{@lines[index].tower}"
+}
+
+// Adds one customer's part of the report, and the verdict of each of its ranges.
+fn World.report_customer(self, index: Int, edit report: Text, edit verdicts: List<Text>) {
+  fates = @fates(index)
+  var shown = "", start = 0
+  for i, fate in fates {
+    if i + 1 < fates.size and fates[i + 1].out == fate.out { continue }
+    if fate.verdict != "healthy" or not @only_faults { shown.add(range_text(fates[start], fate)) }
+    verdicts.push(fate.verdict)
     start = i + 1
   }
 
   if shown.is_empty() { return }
-  report.add("c{index}: {customer.block.masked()} at t{customer.tower}\n{shown}\n")
+  report.add("{@heading(index)}\n{shown}\n")
 }
 
 fn counted(count: Int, noun: Str) -> Text { "{count} {noun}{if count == 1 { "" } else { "s" }}" }
@@ -284,14 +303,18 @@ fn World.expected(self) -> CommandResult {
   CommandResult { exit_code: if is_clear { 0 } else { 1 }, stdout: report }
 }
 
+fn World.arguments(self) -> Text {
+  var arguments = if @only_faults { "- --faults" } else { "-" }
+  if @down is some((a, b)) { arguments.add(" --down t{a},t{b}") }
+  arguments
+}
+
 test "the report matches the model's" (seed: u64) with scenarios {
   set_time_limit(120s)
   scenarios.run(main.main, autostart: false, () => {
     for region in Region.all {
       world = random_world(seed, region)
-      var arguments = if world.only_faults { "- --faults" } else { "-" }
-      if world.down is some((a, b)) { arguments.add(" --down t{a},t{b}") }
-      expect run_command(arguments, input: world.file().0) == world.expected()
+      expect run_command(world.arguments(), input: world.file().0) == world.expected()
     }
   })
 }
@@ -352,4 +375,155 @@ test "the random networks have default routes, and reach both ends and the middl
         and outcome.stdout.contains(" 0 flags")
     })
   }
+}
+
+// The fewest working links between this tower and each one that a chain of them reaches.
+fn World.distances(self, from: Int) -> Map<Int, Int> {
+  var distances = Map.of_pairs([(from, 0)])
+  for distance in 0..@towers {
+    for a in 0..@towers {
+      for b in 0..@towers {
+        if distances.get(a) == distance and @works(a, b) and not distances.has(b) {
+          distances[b] = distance + 1
+        }
+      }
+    }
+  }
+
+  distances
+}
+
+// Leaves out what's flagged or faulty, so that the links that are tried decide the exit code.
+fn World.without_faults(self) -> World {
+  var lines = List<Line>()
+  for index, line in @lines {
+    if line.kind is :route(via) and not @is_linked(line.tower, via) { continue }
+    if line.kind == :customer and @fates(index).any(fate => fate.verdict != "healthy") { continue }
+    lines.push(Line { ..line, block: Block { ..line.block, spot: line.block.first() } })
+  }
+
+  World { ..self, lines }
+}
+
+// Few random routes arrive, and only what's healthy can be hurt. So this gives most towers a good
+// route to each customer and gateway address, and some backups, which may be bad. It also writes
+// the links in any order and direction, and some of them twice.
+fn wired_world(seed: u64, region: Region) -> World {
+  var rng = random.new(~seed), world = random_world(seed, region)
+  noise = rng.float()
+  world.lines.retain(line => line.kind == :gateway or rng.chance(noise))
+  for goal in world.lines.filter(line => line.kind is not :route(_)) {
+    distances = world.distances(goal.tower)
+    for tower, distance in distances {
+      var neighbors = distances.keys().filter(via => world.is_linked(tower, via))
+      rng.shuffle(edit neighbors)
+      for rank, via in neighbors.sorted_by(via => distances[via]) {
+        if distance > 0 and rng.chance(if rank == 0 { 0.95 } else { 0.7 }) {
+          world.lines.push(Line { tower, block: goal.block, kind: :route(via) })
+        }
+      }
+    }
+  }
+
+  world.lines.sort_by(line => line.tower)
+  if rng.chance(0.4) { world = world.without_faults() }
+  world.links = (world.links + world.links.filter(_ => rng.chance(0.2))).map(
+    ((a, b)) => if rng.chance(0.5) { (a, b) } else { (b, a) }
+  )
+  rng.shuffle(edit world.links)
+  world
+}
+
+// The ranges of a block whose pieces had these fates at the start, and have these with a link lost.
+fn hurt_ranges(before: [Fate], after: [Fate]) -> Text {
+  is_hurt = List.filled_by(
+    after.size,
+    i => before[i].verdict == "healthy" and after[i].verdict != "healthy",
+  )
+  var shown = "", start = 0
+  for i, fate in after {
+    if is_hurt[i] and is_hurt.get(i + 1) == true and after[i + 1].out == fate.out { continue }
+    if is_hurt[i] { shown.add(range_text(after[start], fate)) }
+    start = i + 1
+  }
+
+  shown
+}
+
+data Loss { name: Text, hurt: List<Int> = [], cut_off: Int = 0, blocks: Text = "" }
+
+// `before` has the fates of each customer's line. Every block is traced again in full.
+fn World.loss_of(self, link: (Int, Int), before: Map<Int, List<Fate>>) -> Loss {
+  without = World { ..self, lost: link }
+  var loss = Loss { name: "t{link.0},t{link.1}" }
+  for index, fates in before {
+    shown = hurt_ranges(fates, without.fates(index))
+    if shown.is_empty() { continue }
+    loss.hurt.push(index)
+    gateway = @lines[@gateway_lines(@lines[index].block.spot.is_ipv6)[0]]
+    if without.distances(gateway.tower).has(@lines[index].tower) {
+      loss.blocks.add("{@heading(index)}\n{shown}\n")
+    } else {
+      loss.cut_off += 1
+      loss.blocks.add("{@heading(index)} (cut off)\n\n")
+    }
+  }
+
+  loss
+}
+
+fn World.expected_with_each_link(self) -> CommandResult {
+  first = @expected()
+  if first.exit_code == 2 { return first }
+  var before = Map<Int, List<Fate>>(), losses = List<Loss>()
+  for index, line in @lines {
+    if line.kind == :customer { before[index] = @fates(index) }
+  }
+
+  for index, (a, b) in @links {
+    if is_between(@down, a, b) or @links[..index].any(link => is_between(link, a, b)) { continue }
+    loss = @loss_of((a, b), before)
+    losses.insert(losses.count(earlier => earlier.hurt.size >= loss.hurt.size), loss)
+  }
+
+  harmful = losses.filter(loss => loss.hurt.size > 0)
+  var report = first.stdout + "\n"
+  for loss in harmful { report.add("Without {loss.name}:\n\n{loss.blocks}") }
+  for loss in if @only_faults { harmful } else { losses } {
+    report.add("{loss.name}: {counted(loss.hurt.size, "block")} hurt, {loss.cut_off} cut off\n")
+  }
+
+  at_risk = before.count((index, _) => losses.any(loss => loss.hurt.has(index)))
+  report.add("{counted(losses.size, "link")} tried, {harmful.size} harmful. ")
+  report.add("{counted(at_risk, "block")} at risk.\n")
+  CommandResult { exit_code: if harmful.is_empty() { first.exit_code } else { 1 }, stdout: report }
+}
+
+test "the report with --each-link matches the model's" (seed: u64) with scenarios {
+  set_time_limit(120s)
+  scenarios.run(main.main, autostart: false, () => {
+    for region in Region.all {
+      for world in [random_world(seed, region), wired_world(seed, region)] {
+        expect run_command("{world.arguments()} --each-link", input: world.file().0)
+          == world.expected_with_each_link()
+      }
+    }
+  })
+}
+
+test "the wired networks have every kind of harm, and every change of exit code" {
+  set_time_limit(120s)
+  var added = List<Text>(), codes = Set<(Int, Int)>()
+  for seed in 0..600 {
+    world = wired_world(u64(seed), Region.all[seed % Region.all.size])
+    (first, whole) = (world.expected(), world.expected_with_each_link())
+    added.push(whole.stdout[first.stdout.size..])
+    if world.links.size >= 3 { codes.add((first.exit_code, whole.exit_code)) }
+  }
+
+  for words in [": loops", ": vanishes", ": no way back", "(cut off)", "by c", ") for ", ": 0 b"] {
+    expect added.count(text => text.contains(words)) >= 5
+  }
+
+  expect codes.size == 4 and codes.has((0, 0)) and codes.has((0, 1))
 }

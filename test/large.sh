@@ -35,3 +35,21 @@ code=0
 test "$code" = 1
 test "$(tail -n 1 out)" = \
   '51,150 blocks in 51,150 ranges: 38,400 healthy, 12,750 looping, 0 vanishing, 0 with no way back. 0 flags.'
+
+# Every link of a tree cuts off all that's below it. The ticket allows a minute for this.
+code=0
+timeout 60 "$PROGRAM" network --each-link > out || code=$?
+test "$code" = 1
+test "$(grep -c ' (cut off)$' out)" = 409700
+grep -qx 't2,t1: 25,550 blocks hurt, 25,550 cut off' out
+test "$(tail -n 1 out)" = '1,022 links tried, 1,022 harmful. 51,100 blocks at risk.'
+
+# With a link between each two siblings, and no route over it, nobody is cut off. So every hurt block
+# has its paths printed.
+awk 'BEGIN { for (t = 2; t < 1023; t += 2) print "link t" t " t" t + 1 }' >> network
+code=0
+timeout 60 "$PROGRAM" network --each-link > out || code=$?
+test "$code" = 1
+test "$(grep -c '^    out:  ' out)" = 409700
+grep -qx 't2,t1: 25,550 blocks hurt, 0 cut off' out
+test "$(tail -n 1 out)" = '1,533 links tried, 1,022 harmful. 51,100 blocks at risk.'

@@ -48,7 +48,17 @@ pub spec fn is_sound(network: Network, down: [Link], id: CustomerId, finding: Fi
       network.customers[id].block.last,
     )
     and rules.are_widest(finding.ranges)
-    and rules.has_true_trails(network, down, id, finding)
+    and is_truly_judged(network, down, id, finding)
+}
+
+// The trails are the true ones, and each range has the verdict that they earn it.
+pub spec fn is_truly_judged(
+  network: Network,
+  down: [Link],
+  id: CustomerId,
+  finding: Finding,
+) -> Bool {
+  rules.has_true_trails(network, down, id, finding)
     and rules.stays_on_air(network, down, finding.back.trail)
     and every range in finding.ranges {
       rules.stays_on_air(network, down, range.outward)
@@ -74,18 +84,94 @@ fn audit_customer(tracer: Tracer, id: CustomerId) -> Finding {
 pub fn new_faults(tracer: Tracer, id: CustomerId, start: Finding) -> Finding {
   proved require tracer.network.is_traceable(), id < tracer.network.customers.size
   proved require tracer.network.customers[id].block.family == tracer.family
+  proved require rules.are_widest(start.ranges)
+  claim are_new_faults(tracer.network, tracer.down, id, start, result)
 
   gateway = tracer.network.gateways[tracer.family]
   back = deciding_reply(tracer, tracer.network.customers[id].tower, gateway.addresses)
   var ranges = List<Range>()
-  for was in start.ranges {
+  for index, was in start.ranges {
+    invariant every range in ranges {
+      range.verdict != :healthy and is_traced(tracer, gateway.tower, id, back.trail, range)
+    }
+
+    invariant rules.are_widest_with_gaps(ranges)
+    invariant if ranges.last() is some(previous) {
+      index > 0 and previous.last <= start.ranges[index - 1].last
+    }
+
+    invariant every position: Position {
+      rules.times_covered(ranges, position)
+        == if rules.is_healthy(tracer.network, tracer.down, id, position) {
+          0
+        } else {
+          rules.times_called_healthy(start.ranges[..index], position)
+        }
+    }
+
     if was.verdict != :healthy { continue }
-    for range in divide(tracer, gateway.tower, was.first, was.last, id, back.trail) {
-      if range.verdict != :healthy { add_range(edit ranges, range) }
+    pieces = divide(tracer, gateway.tower, was.first, was.last, id, back.trail)
+    proof verdicts_are_exact(tracer.network, tracer.down, id, Finding { ranges: pieces, back })
+    spec earlier = ranges
+    for at, piece in pieces {
+      invariant every range in ranges {
+        range.verdict != :healthy and is_traced(tracer, gateway.tower, id, back.trail, range)
+      }
+
+      invariant rules.are_widest_with_gaps(ranges)
+      invariant if ranges.last() is some(previous) {
+        if at == 0 { previous.last < was.first } else { previous.last <= pieces[at - 1].last }
+      }
+
+      invariant every position: Position {
+        rules.times_covered(ranges, position)
+          == rules.times_covered(earlier, position)
+            + if rules.is_healthy(tracer.network, tracer.down, id, position) {
+              0
+            } else {
+              rules.times_covered(pieces[..at], position)
+            }
+      }
+
+      if piece.verdict != :healthy { add_range(edit ranges, piece) }
     }
   }
 
   Finding { ranges, back }
+}
+
+// The ranges cover just the addresses that `start` calls healthy and that the rules no longer do.
+pub spec fn are_new_faults(
+  network: Network,
+  down: [Link],
+  id: CustomerId,
+  start: Finding,
+  faults: Finding,
+) -> Bool {
+  is_truly_judged(network, down, id, faults)
+    and rules.are_widest_with_gaps(faults.ranges)
+    and every position: Position {
+      rules.times_covered(faults.ranges, position)
+        == if rules.is_healthy(network, down, id, position) {
+          0
+        } else {
+          rules.times_called_healthy(start.ranges, position)
+        }
+    }
+}
+
+// Every address in the range takes its outward trail, which stays on the air and decides its
+// verdict.
+spec fn is_traced(
+  tracer: Tracer,
+  from: TowerId,
+  id: CustomerId,
+  back: Trail,
+  range: Range,
+) -> Bool {
+  rules.is_uniform(tracer.network, tracer.down, from, tracer.family, range)
+    and rules.stays_on_air(tracer.network, tracer.down, range.outward)
+    and range.verdict == judge(id, range.outward, back)
 }
 
 // Returns the first reply that fails, or the first of all if every one arrives.
@@ -120,11 +206,8 @@ fn divide(
 ) -> List<Range> {
   proved require first <= last
   claim rules.covers_once(result, first, last), rules.are_widest(result)
-  claim every range in result {
-    rules.is_uniform(tracer.network, tracer.down, from, tracer.family, range)
-      and rules.stays_on_air(tracer.network, tracer.down, range.outward)
-      and range.verdict == judge(id, range.outward, back)
-  }
+  claim result.size > 0 and result[0].first == first and result[result.size - 1].last == last
+  claim every range in result { is_traced(tracer, from, id, back, range) }
 
   var ranges = List<Range>(), next = first
   loop {
@@ -136,11 +219,8 @@ fn divide(
         == if first <= position < next { 1 } else { 0 }
     }
 
-    invariant every range in ranges {
-      rules.is_uniform(tracer.network, tracer.down, from, tracer.family, range)
-        and rules.stays_on_air(tracer.network, tracer.down, range.outward)
-        and range.verdict == judge(id, range.outward, back)
-    }
+    invariant if ranges.is_empty() { next == first } else { ranges[0].first == first }
+    invariant every range in ranges { is_traced(tracer, from, id, back, range) }
 
     traced = tracer.trace(from, next)
     end = min(traced.last, last)
@@ -153,6 +233,12 @@ fn divide(
 
 // Different routes may lead the same way, and then adjacent addresses make one range.
 fn add_range(edit ranges: List<Range>, take range: Range) {
+  claim every position: Position {
+    rules.times_covered(ranges, position)
+      == rules.times_covered(old ranges, position)
+        + if range.first <= position <= range.last { 1 } else { 0 }
+  }
+
   var first = range.first
   if ranges.last() is some(previous)
       and previous.last < first
@@ -234,6 +320,60 @@ pub proof fn healthy_means_every_reply_arrives(
   } by {
     rules.has_one_trail(
       network, down, customer.tower, address.family, address.position, other, trail,
+    )
+  }
+}
+
+// An address is in a healthy range when, and only when, the rules make it healthy.
+pub proof fn verdicts_are_exact(network: Network, down: [Link], id: CustomerId, finding: Finding) {
+  require is_truly_judged(network, down, id, finding)
+  claim every range in finding.ranges {
+    every position: Position {
+      if range.first <= position <= range.last {
+        (range.verdict == :healthy) == rules.is_healthy(network, down, id, position)
+      }
+    }
+  } by {
+    verdict_is_exact(network, down, id, range, finding.back, position)
+  }
+}
+
+proof fn verdict_is_exact(
+  network: Network,
+  down: [Link],
+  id: CustomerId,
+  range: Range,
+  back: Reply,
+  position: Position,
+) {
+  require id < network.customers.size and network.gateways.has(network.customers[id].block.family)
+
+  spec customer = network.customers[id]
+  spec family = customer.block.family
+  spec gateway = network.gateways[family]
+
+  require rules.is_deciding_reply(network, down, customer.tower, gateway.addresses, back)
+  require rules.follows(network, down, gateway.tower, family, position, range.outward)
+
+  claim rules.both_arrive(id, range.outward, back.trail)
+    == rules.is_healthy(network, down, id, position)
+
+  address = gateway.addresses[back.to]
+  prove every other: Trail {
+    if rules.follows(network, down, gateway.tower, family, position, other) {
+      other == range.outward
+    }
+  } by {
+    rules.has_one_trail(network, down, gateway.tower, family, position, other, range.outward)
+  }
+
+  prove every other: Trail {
+    if rules.follows(network, down, customer.tower, address.family, address.position, other) {
+      other == back.trail
+    }
+  } by {
+    rules.has_one_trail(
+      network, down, customer.tower, address.family, address.position, other, back.trail,
     )
   }
 }

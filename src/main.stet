@@ -9,6 +9,7 @@ import io
 import system
 import ./audit
 import ./network { Link, Network, TowerId }
+import ./outage_rules
 import ./outages
 import ./parser
 import ./report
@@ -76,7 +77,7 @@ spec fn joined(lines: [Text]) -> [u8] { lines.flat_map(line => "{line}\n".bytes)
 
 // The network that was read was audited as the options ask, and at least one block was traced. The
 // report of those findings is all that was printed, and `is_all_clear` says whether they have no
-// flag and no fault.
+// flag and no fault. --each-link adds to both.
 spec fn has_reported(options: Options, is_all_clear: Bool) -> Bool {
   any read_network(_) returned parsed {
     any audit.audit(audited, down) returned findings {
@@ -86,15 +87,46 @@ spec fn has_reported(options: Options, is_all_clear: Bool) -> Bool {
           none => down.size == 0
           some(ends) => down.size == 1 and is_link_named(audited, down[0], ends)
         })
-        and is_all_clear == report_rules.is_faultless(parsed.flags, findings)
         and any report.render(network, _, flags, shown, only_faults) returned lines {
           identical(network, audited)
             and flags == parsed.flags
             and shown == findings
             and only_faults == options.faults
-            and io.printed() == joined(lines)
+            and if options.each_link {
+              has_added_trials(
+                network,
+                down,
+                only_faults,
+                lines,
+                report_rules.is_faultless(flags, findings),
+                is_all_clear,
+              )
+            } else {
+              io.printed() == joined(lines)
+                and is_all_clear == report_rules.is_faultless(flags, findings)
+            }
         }
     }
+  }
+}
+
+// The true trials were printed after the first report's lines. All is clear if that report was, and
+// no link is harmful. And then every address is healthy, whichever one link is lost.
+spec fn has_added_trials(
+  network: Network,
+  down: [Link],
+  only_faults: Bool,
+  lines: [Text],
+  was_faultless: Bool,
+  is_all_clear: Bool,
+) -> Bool {
+  any report.render_trials(named, trials, only_harmful) returned added {
+    identical(named, network)
+      and only_harmful == only_faults
+      and outage_rules.are_true_trials(network, down, trials)
+      and io.printed() == joined(lines + added)
+      and is_all_clear == (was_faultless and every trial in trials { trial.hurt.size == 0 })
+      and if is_all_clear { outage_rules.survives_any_loss(network, down) }
   }
 }
 
@@ -114,6 +146,9 @@ fn run(options: Options) -> Bool {
     trials = outages.try_each_link(parsed.network, down, findings)
     lines.append(report.render_trials(parsed.network, trials, options.faults))
     if trials.any(trial => trial.is_harmful()) { is_all_clear = false }
+    if is_all_clear {
+      proof outage_rules.harmless_means_safe(parsed.network, down, findings, trials)
+    }
   }
 
   print_lines(lines) catch e { fail Failure.write_failed("the report is incomplete: {e}") }
@@ -126,7 +161,7 @@ fn report_error(exit_code: u8, message: Str) -> u8 {
 
 fn main() -> u8 {
   // Apart from --help and a refused command line, 0 and 1 come only after a whole report, and 0
-  // means that it has no flag and no fault.
+  // means that it has no flag, no fault and no harmful link.
   claim if result <= 1 {
     cli.read<Options> failed _ or any cli.read<Options>(_, _, _, _, _) returned options {
       has_reported(options, result == 0)

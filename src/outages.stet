@@ -1,8 +1,11 @@
 // Takes each link down in turn, and finds whom that hurts.
 
 import graph { UnionFind }
+import ./addresses { Address, Position }
 import ./audit { Finding }
 import ./network { CustomerId, Link, Network, TowerId }
+import ./outage_rules as rules
+import ./routing_rules
 import ./tracer { Tracer, Trail }
 
 // `faults` has just the ranges that are hurt.
@@ -19,10 +22,15 @@ pub fn Trial.is_harmful(self) -> Bool { not @hurt.is_empty() }
 // the audit of the network with the links in `down` down, and they stay down throughout.
 pub fn try_each_link(network: Network, down: [Link], start: [Finding]) -> List<Trial> {
   proved require network.is_traceable(), start.size == network.customers.size
+  proved require every id, finding in start { audit.is_sound(network, down, id, finding) }
+  claim rules.are_true_trials(network, down, result)
 
   var ipv4 = Tracer.new(network, down, :ipv4), ipv6 = Tracer.new(network, down, :ipv6)
   var needs = List<Set<Link>>()
   for id, customer in network.customers {
+    invariant needs.size == id
+    invariant every done, links in needs { has_needs(network, down, done, links) }
+
     needs.push(match customer.block.family {
       :ipv4 => needed_links(ipv4, id, start[id])
       :ipv6 => needed_links(ipv6, id, start[id])
@@ -30,11 +38,18 @@ pub fn try_each_link(network: Network, down: [Link], start: [Finding]) -> List<T
   }
 
   var trials = List<Trial>()
-  for link in working_links(network, down) {
+  links = working_links(network, down)
+  for index, link in links {
+    invariant are_tracers_of(network, ipv4, ipv6)
+    invariant trials.map(trial => trial.link) == links[..index]
+    invariant every trial in trials {
+      rules.lists_hurt(network, down, trial.link, network.customers.size, trial.hurt)
+    }
+
     lost = down + [link]
     ipv4.set_down(lost)
     ipv6.set_down(lost)
-    trials.push(Trial { link, hurt: find_hurt(ipv4, ipv6, link, start, needs) })
+    trials.push(Trial { link, hurt: find_hurt(ipv4, ipv6, down, link, start, needs) })
   }
 
   // The sort is stable, so ties stay in the order written.
@@ -44,9 +59,27 @@ pub fn try_each_link(network: Network, down: [Link], start: [Finding]) -> List<T
 
 // Each link that's up, once, as it was first written.
 fn working_links(network: Network, down: [Link]) -> List<Link> {
+  claim rules.are_working_links(network, down, result)
+
   var links = List<Link>(), seen = Set.of(down)
   for link in network.links {
-    if not seen.has(link) and not seen.has(link.reversed()) { links.push(link) }
+    invariant every other: Link { seen.has(other) == (down.has(other) or links.has(other)) }
+    invariant every listed in links {
+      routing_rules.is_up(network, down, listed.one_end, listed.other_end)
+    }
+
+    invariant every done in network.links {
+      _rest.has(done) or seen.has(done) or seen.has(done.reversed())
+    }
+
+    invariant every j in 0..links.size {
+      every i in 0..j {
+        not routing_rules.joins(links[i], links[j].one_end, links[j].other_end)
+      }
+    }
+
+    if seen.has(link) or seen.has(link.reversed()) { continue }
+    links.push(link)
     seen.add(link)
   }
 
@@ -57,19 +90,51 @@ fn working_links(network: Network, down: [Link]) -> List<Link> {
 // addresses. Losing any other link takes away only routes that they don't use, so it can't hurt
 // them.
 fn needed_links(tracer: Tracer, id: CustomerId, start: Finding) -> Set<Link> {
+  proved require audit.is_sound(tracer.network, tracer.down, id, start)
+  proved require tracer.network.is_traceable(),
+    tracer.network.customers[id].block.family == tracer.family
+  claim has_needs(tracer.network, tracer.down, id, result)
+
   var links = Set<Link>()
-  for range in start.ranges {
+  for index, range in start.ranges {
+    invariant every i in 0..index {
+      if start.ranges[i].verdict == :healthy { has_hops(links, start.ranges[i].outward) }
+    }
+
     if range.verdict == :healthy { add_hops(edit links, range.outward) }
   }
 
-  for address in tracer.network.gateways[tracer.family].addresses {
-    add_hops(edit links, tracer.trace(tracer.network.customers[id].tower, address.position).trail)
+  from = tracer.network.customers[id].tower
+  listed = tracer.network.gateways[tracer.family].addresses
+  for index, address in listed {
+    invariant every range in start.ranges {
+      if range.verdict == :healthy { has_hops(links, range.outward) }
+    }
+
+    invariant every i in 0..index {
+      has_reply_hops(tracer.network, tracer.down, from, listed[i], links)
+    }
+
+    add_hops(edit links, tracer.trace(from, address.position).trail)
+  }
+
+  prove every link: Link {
+    every position: Position {
+      if not links.has(link_between(link.one_end, link.other_end)) {
+        not rules.hurts(tracer.network, tracer.down, link, id, position)
+      }
+    }
+  } by {
+    is_spared(tracer.network, tracer.down, id, start, links, link, position)
   }
 
   links
 }
 
 fn add_hops(edit links: Set<Link>, trail: Trail) {
+  claim has_hops(links, trail)
+  claim every link in old links { links.has(link) }
+
   for i in 1..trail.towers.size {
     links.add(link_between(trail.towers[i - 1], trail.towers[i]))
   }
@@ -80,23 +145,34 @@ fn link_between(a: TowerId, b: TowerId) -> Link {
   Link { one_end: min(a, b), other_end: max(a, b) }
 }
 
-// The tracers have `link` down, and `needs` has the links that each block needed before that.
+// `start` and `needs` are about the network with `down` down, and the tracers have lost `link` too.
 fn find_hurt(
   ipv4: Tracer,
   ipv6: Tracer,
+  down: [Link],
   link: Link,
   start: [Finding],
   needs: [Set<Link>],
 ) -> List<Hurt> {
+  proved require are_tracers_of(ipv4.network, ipv4, ipv6), ipv4.network.is_traceable()
+  proved require ipv4.down == down + [link], ipv6.down == ipv4.down
+  proved require start.size == ipv4.network.customers.size, needs.size == start.size
+  proved require every id, finding in start { audit.is_sound(ipv4.network, down, id, finding) }
+  proved require every id, links in needs { has_needs(ipv4.network, down, id, links) }
+  claim rules.lists_hurt(ipv4.network, down, link, start.size, result)
+
   network = ipv4.network
   var islands = join_towers(network, ipv4.down), hurt = List<Hurt>()
   for id, customer in network.customers {
+    invariant rules.lists_hurt(network, down, link, id, hurt)
+
     if not needs[id].has(link_between(link.one_end, link.other_end)) { continue }
     faults = match customer.block.family {
       :ipv4 => audit.new_faults(ipv4, id, start[id])
       :ipv6 => audit.new_faults(ipv6, id, start[id])
     }
 
+    proof new_faults_are_hurt(network, down, link, id, start[id], faults)
     if faults.ranges.is_empty() { continue }
     gateway = network.gateways[customer.block.family]
     is_cut_off = islands.find(customer.tower) != islands.find(gateway.tower)
@@ -116,4 +192,144 @@ fn join_towers(network: Network, down: [Link]) -> UnionFind {
   }
 
   islands
+}
+
+spec fn are_tracers_of(network: Network, ipv4: Tracer, ipv6: Tracer) -> Bool {
+  identical(ipv4.network, network)
+    and identical(ipv6.network, network)
+    and ipv4.family == :ipv4
+    and ipv6.family == :ipv6
+}
+
+// Every link that would hurt the block is among these.
+spec fn has_needs(network: Network, down: [Link], id: CustomerId, links: Set<Link>) -> Bool {
+  every link: Link {
+    if rules.hurts_block(network, down, link, id) {
+      links.has(link_between(link.one_end, link.other_end))
+    }
+  }
+}
+
+spec fn has_hops(links: Set<Link>, trail: Trail) -> Bool {
+  every i in 1..trail.towers.size {
+    links.has(link_between(trail.towers[i - 1], trail.towers[i]))
+  }
+}
+
+spec fn has_reply_hops(
+  network: Network,
+  down: [Link],
+  from: TowerId,
+  address: Address,
+  links: Set<Link>,
+) -> Bool {
+  any trail: Trail {
+    routing_rules.follows(network, down, from, address.family, address.position, trail)
+      and has_hops(links, trail)
+  }
+}
+
+// A link doesn't hurt an address if neither its traffic nor any reply crosses it.
+proof fn is_spared(
+  network: Network,
+  down: [Link],
+  id: CustomerId,
+  start: Finding,
+  links: Set<Link>,
+  link: Link,
+  position: Position,
+) {
+  require audit.is_sound(network, down, id, start)
+
+  spec customer = network.customers[id]
+  spec family = customer.block.family
+  spec gateway = network.gateways[family]
+
+  require every range in start.ranges {
+    if range.verdict == :healthy { has_hops(links, range.outward) }
+  }
+
+  require every address in gateway.addresses {
+    has_reply_hops(network, down, customer.tower, address, links)
+  }
+
+  require not links.has(link_between(link.one_end, link.other_end))
+
+  claim not rules.hurts(network, down, link, id, position)
+
+  if rules.hurts(network, down, link, id, position) {
+    audit.verdicts_are_exact(network, down, id, start)
+    prove routing_rules.times_covered(start.ranges, position) == 1
+    if start.ranges.first_where(range => range.first <= position <= range.last) is some(range) {
+      rules.still_follows(network, down, link, gateway.tower, family, position, range.outward)
+    }
+
+    prove every address in gateway.addresses {
+      routing_rules.reply_arrives(network, down + [link], customer.tower, address)
+    } by {
+      reply_is_spared(network, down, customer.tower, address, links, link)
+    }
+  }
+}
+
+proof fn reply_is_spared(
+  network: Network,
+  down: [Link],
+  from: TowerId,
+  address: Address,
+  links: Set<Link>,
+  link: Link,
+) {
+  require routing_rules.reply_arrives(network, down, from, address)
+  require has_reply_hops(network, down, from, address, links)
+  require not links.has(link_between(link.one_end, link.other_end))
+  claim routing_rules.reply_arrives(network, down + [link], from, address)
+
+  (family, position) = (address.family, address.position)
+  prove every trail: Trail {
+    if routing_rules.follows(network, down, from, family, position, trail)
+        and has_hops(links, trail) {
+      trail.ending == :delivered(:gateway)
+        and routing_rules.follows(network, down + [link], from, family, position, trail)
+    }
+  } by {
+    prove every other: Trail {
+      if routing_rules.follows(network, down, from, family, position, other) { other == trail }
+    } by {
+      routing_rules.has_one_trail(network, down, from, family, position, other, trail)
+    }
+
+    rules.still_follows(network, down, link, from, family, position, trail)
+  }
+}
+
+// What `new_faults` finds in a sound audit is just what the link hurts.
+proof fn new_faults_are_hurt(
+  network: Network,
+  down: [Link],
+  link: Link,
+  id: CustomerId,
+  start: Finding,
+  faults: Finding,
+) {
+  require audit.is_sound(network, down, id, start)
+  require audit.are_new_faults(network, down + [link], id, start, faults)
+  claim rules.are_true_faults(network, down, link, id, faults)
+  claim rules.hurts_block(network, down, link, id) == (faults.ranges.size > 0)
+
+  prove every position: Position {
+    routing_rules.times_called_healthy(start.ranges, position)
+      == if routing_rules.is_healthy(network, down, id, position) {
+        routing_rules.times_covered(start.ranges, position)
+      } else {
+        0
+      }
+  } by {
+    audit.verdicts_are_exact(network, down, id, start)
+  }
+
+  if faults.ranges.first() is some(range) {
+    prove routing_rules.times_covered(faults.ranges, range.first) > 0
+    prove rules.hurts(network, down, link, id, range.first)
+  }
 }

@@ -36,6 +36,11 @@ pub fn render(
 
 // Returns the lines that --each-link adds to the report.
 pub fn render_trials(network: Network, trials: [Trial], only_faults: Bool) -> List<Text> {
+  claim any lay_out_trials(_, _, _) returned rows {
+    rules.claimed_rows(rows) == rules.sections_of(network, trials)
+      and rules.are_lines_of(rows, result)
+  }
+
   lines_of(network, lay_out_trials(network, trials, only_faults))
 }
 
@@ -81,9 +86,18 @@ fn lay_out(
 }
 
 fn lay_out_trials(network: Network, trials: [Trial], only_faults: Bool) -> List<Row> {
+  claim rules.claimed_rows(result) == rules.sections_of(network, trials)
+
   var rows: List<Row> = [:other("")]
-  for trial in trials { rows.append(section_rows(network, trial)) }
+  for index, trial in trials {
+    invariant rules.claimed_rows(rows) == rules.sections_of(network, trials[..index])
+
+    rows.append(section_rows(network, trial))
+  }
+
   for trial in trials {
+    invariant rules.claimed_rows(rows) == rules.sections_of(network, trials)
+
     if trial.is_harmful() or not only_faults { rows.push(:other(tally(network, trial))) }
   }
 
@@ -92,9 +106,14 @@ fn lay_out_trials(network: Network, trials: [Trial], only_faults: Bool) -> List<
 }
 
 fn section_rows(network: Network, trial: Trial) -> List<Row> {
+  claim rules.claimed_rows(result) == rules.section_of(network, trial)
+
   if not trial.is_harmful() { return [] }
   var rows: List<Row> = [:without(trial.link), :other("")]
-  for hurt in trial.hurt {
+  for index, hurt in trial.hurt {
+    invariant rules.claimed_rows(rows)
+      == [Row.without(trial.link)] + rules.hurt_rows(network, trial.hurt[..index])
+
     rows.append(match hurt.harm {
       :cut_off => [:cut_off(hurt.customer), :other("")]
       :faults(finding) => customer_rows(network, hurt.customer, finding, false)

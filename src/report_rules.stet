@@ -5,6 +5,7 @@ import ./addresses { Family }
 import ./audit { Finding, Range, Verdict }
 import ./netip { Netip }
 import ./network { CustomerId, Network }
+import ./outages { Hurt, Trial }
 import ./parser { Flag }
 import ./report { Row }
 
@@ -40,6 +41,26 @@ pub spec fn shows_findings(
   count <= network.customers.size
     and claimed_rows(rows)
       == flags.map(flag => Row.flag(flag)) + rows_before(network, findings, count, only_faults)
+}
+
+// Each harmful link has a section, in the same order as the trials.
+pub spec fn sections_of(network: Network, trials: [Trial]) -> [Row] {
+  trials.flat_map(trial => section_of(network, trial))
+}
+
+pub spec fn section_of(network: Network, trial: Trial) -> [Row] {
+  if trial.hurt.size == 0 { [] } else { [Row.without(trial.link)] + hurt_rows(network, trial.hurt) }
+}
+
+// A block that's cut off has just its heading, and any other has all of its hurt ranges too.
+pub spec fn hurt_rows(network: Network, listed: [Hurt]) -> [Row] {
+  listed.flat_map(hurt => rows_of_hurt(network, hurt))
+}
+
+spec fn rows_of_hurt(network: Network, hurt: Hurt) -> [Row] {
+  :faults(finding) = hurt.harm else return [Row.cut_off(hurt.customer)]
+  customer = network.customers.get(hurt.customer) else return []
+  rows_of(hurt.customer, customer.block.family, finding, false)
 }
 
 // A range's line has its two ends as Go printed them, and its verdict in README.md's words. No

@@ -10,7 +10,7 @@ pub spec fn holds(prefix: Prefix, position: Position) -> Bool {
   prefix.first <= position <= prefix.last
 }
 
-spec fn joins(link: Link, a: TowerId, b: TowerId) -> Bool {
+pub spec fn joins(link: Link, a: TowerId, b: TowerId) -> Bool {
   (link.one_end == a and link.other_end == b) or (link.one_end == b and link.other_end == a)
 }
 
@@ -170,6 +170,18 @@ pub spec fn both_arrive(id: CustomerId, outward: Trail, back: Trail) -> Bool {
   outward.ending == :delivered(:customer(id)) and back.ending == :delivered(:gateway)
 }
 
+// Traffic for this address reaches this customer, and the reply to each listed address arrives.
+pub spec fn is_healthy(network: Network, down: [Link], id: CustomerId, position: Position) -> Bool {
+  customer = network.customers.get(id) else return false
+  family = customer.block.family
+  gateway = network.gateways.get(family) else return false
+  (any trail: Trail {
+    follows(network, down, gateway.tower, family, position, trail)
+      and trail.ending == :delivered(:customer(id))
+  })
+    and every address in gateway.addresses { reply_arrives(network, down, customer.tower, address) }
+}
+
 // The table of verdicts in README.md.
 pub spec fn deserves(id: CustomerId, outward: Trail, back: Trail, verdict: Verdict) -> Bool {
   reaches_customer = outward.ending == :delivered(:customer(id))
@@ -186,6 +198,22 @@ pub spec fn are_widest(ranges: [Range]) -> Bool {
   every i in 1..ranges.size {
     ranges[i - 1].last + 1 == ranges[i].first and ranges[i - 1].outward != ranges[i].outward
   }
+}
+
+// The same, where there may be gaps between the ranges.
+pub spec fn are_widest_with_gaps(ranges: [Range]) -> Bool {
+  every i in 1..ranges.size {
+    ranges[i - 1].last < ranges[i].first
+      and (ranges[i - 1].last + 1 < ranges[i].first or ranges[i - 1].outward != ranges[i].outward)
+  }
+}
+
+pub spec fn times_covered(ranges: [Range], position: Position) -> Int {
+  ranges.count(range => range.first <= position <= range.last)
+}
+
+pub spec fn times_called_healthy(ranges: [Range], position: Position) -> Int {
+  ranges.count(range => range.verdict == :healthy and range.first <= position <= range.last)
 }
 
 // A tower has one way to send an address.

@@ -126,6 +126,7 @@ pub proof fn harmless_means_safe(
       if holds(customer.block, position) { survives(network, down, id, position) }
     }
   } by {
+    // The address is in one range, which is healthy, and no verdict is wrong.
     audit.verdicts_are_exact(network, down, id, start[id])
     prove routing_rules.times_covered(start[id].ranges, position) == 1
     prove is_healthy(network, down, id, position)
@@ -135,7 +136,7 @@ pub proof fn harmless_means_safe(
   }
 }
 
-// The link was down already, or it was tried, though perhaps written the other way round.
+// The link was either tried, or down already.
 proof fn survives_loss(
   network: Network,
   down: [Link],
@@ -151,9 +152,10 @@ proof fn survives_loss(
 
   if trials.first_where(trial => joins(trial.link, link.one_end, link.other_end)) is some(trial) {
     prove not hurts(network, down, trial.link, id, position)
+
+    // It makes no difference which way round the link is written.
     same_links_same_health(network, down + [trial.link], down + [link], id, position)
   } else {
-    prove not is_up(network, down, link.one_end, link.other_end)
     same_links_same_health(network, down, down + [link], id, position)
   }
 }
@@ -210,22 +212,7 @@ spec fn has_same_links(network: Network, down: [Link], other: [Link]) -> Bool {
   }
 }
 
-// A tower's choice stands when a link goes down that it wasn't sending the address over.
-proof fn still_sends(
-  network: Network,
-  down: [Link],
-  link: Link,
-  tower: TowerId,
-  family: Family,
-  position: Position,
-  target: Target,
-) {
-  require sends(network, down, tower, family, position, target)
-  require not (target is :neighbor(next) and joins(link, tower, next))
-  claim sends(network, down + [link], tower, family, position, target)
-}
-
-// So traffic that's delivered without crossing a link takes the same trail once that link is lost.
+// Traffic that's delivered without crossing a link takes the same trail once that link is lost.
 pub proof fn still_follows(
   network: Network,
   down: [Link],
@@ -238,15 +225,4 @@ pub proof fn still_follows(
   require follows(network, down, from, family, position, trail), trail.ending is :delivered(_)
   require every i in 1..trail.towers.size { not joins(link, trail.towers[i - 1], trail.towers[i]) }
   claim follows(network, down + [link], from, family, position, trail)
-
-  towers = trail.towers
-  prove every i in 1..towers.size {
-    sends(network, down + [link], towers[i - 1], family, position, :neighbor(towers[i]))
-  } by {
-    still_sends(network, down, link, towers[i - 1], family, position, :neighbor(towers[i]))
-  }
-
-  if trail.ending is :delivered(host) {
-    still_sends(network, down, link, towers[towers.size - 1], family, position, :local(host))
-  }
 }

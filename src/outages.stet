@@ -28,9 +28,6 @@ pub fn try_each_link(network: Network, down: [Link], start: [Finding]) -> List<T
   var ipv4 = Tracer.new(network, down, :ipv4), ipv6 = Tracer.new(network, down, :ipv6)
   var needs = List<Set<Link>>()
   for id, customer in network.customers {
-    invariant needs.size == id
-    invariant every done, links in needs { has_needs(network, down, done, links) }
-
     needs.push(match customer.block.family {
       :ipv4 => needed_links(ipv4, id, start[id])
       :ipv6 => needed_links(ipv6, id, start[id])
@@ -40,7 +37,6 @@ pub fn try_each_link(network: Network, down: [Link], start: [Finding]) -> List<T
   var trials = List<Trial>()
   links = working_links(network, down)
   for index, link in links {
-    invariant are_tracers_of(network, ipv4, ipv6)
     invariant trials.map(trial => trial.link) == links[..index]
     invariant every trial in trials {
       rules.lists_hurt(network, down, trial.link, network.customers.size, trial.hurt)

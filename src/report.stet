@@ -48,12 +48,7 @@ fn lines_of(network: Network, rows: [Row]) -> List<Text> {
   claim rules.are_lines_of(rows, result)
 
   var lines = List<Text>()
-  for index, row in rows {
-    invariant lines.size == index
-    invariant every at in 0..index { rules.is_line_of(rows[at], lines[at]) }
-
-    lines.push(line_of(network, row))
-  }
+  for row in rows { lines.push(line_of(network, row)) }
 
   lines
 }

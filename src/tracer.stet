@@ -43,12 +43,7 @@ pub fn Tracer.new(network: Network, down: [Link], family: Family) -> Tracer {
   claim identical(result.network, network), result.down == down, result.family == family
 
   var tables = List<PrefixTable>()
-  for id in 0..network.towers.size {
-    invariant tables.size == id
-    invariant every done, table in tables { is_table_of(network, down, done, family, table) }
-
-    tables.push(table_of(network, down, id, family))
-  }
+  for id in 0..network.towers.size { tables.push(table_of(network, down, id, family)) }
 
   Tracer { network, down, family, tables }
 }

@@ -10,6 +10,7 @@ Building needs Stet, Go 1.23 or later and a C compiler. Keep the folder tmp/main
     stet build
     tmp/main examples/kiambu.net                                # every range of every block
     tmp/main examples/kiambu.net --down nairobi,ruiru --faults  # one link down, and only what's wrong
+    tmp/main examples/kiambu.net --each-link                    # then whom the loss of each link would hurt
 
 Part of the first report:
 
@@ -31,6 +32,34 @@ Part of the first report:
 It exits with 0 if every range is healthy and no line is flagged, 1 if not, 2 if the command line or the file can't be
 used, and 3 if the report couldn't be written, or 141 if its reader closed the pipe. The file `-` is standard input.
 A file with no customers, such as an empty one, can't be used.
+
+## Which links you can't afford to lose
+`--each-link` prints the usual report, and then takes each link down in turn. With `--down`, that link stays down
+throughout. So `tmp/main examples/kiambu.net --each-link --down kiambu,ruiru` shows what's exposed during that repair:
+
+    Without nairobi,ruiru:
+
+    Ruiru Market: 10.20.1.0/24 at ruiru (cut off)
+
+    Thika High School: 10.20.2.0/24 at thika (cut off)
+
+    Without ruiru,thika:
+
+    Thika High School: 10.20.2.0/24 at thika (cut off)
+
+    nairobi,ruiru: 2 blocks hurt, 2 cut off
+    ruiru,thika: 1 block hurt, 1 cut off
+    nairobi,kiambu: 0 blocks hurt, 0 cut off
+    kiambu,limuru: 0 blocks hurt, 0 cut off
+    4 links tried, 2 harmful. 2 blocks at risk.
+
+A link *hurts* an address that's healthy in the first report, and isn't with that link down. A hurt block is *cut off* if no
+chain of working links joins its tower to its gateway's, which needs a new radio. Any other is shown with its hurt ranges
+and their paths, and may only need better routes. `--faults` leaves out the links that hurt nobody. The exit code is 1 if
+any link hurts a block.
+
+**Mend the first report's faults, and then run it again.** An address that's already faulty can't be hurt. That's why
+`kiambu,limuru` looks harmless above, though it's the only link to Limuru Tea Estate.
 
 ## The file
     link nairobi thika                    # a radio link, which works both ways
@@ -83,16 +112,25 @@ text spells, and for how an address is printed.
 - Every address in a range takes the outward path that's given for the range, and the rules allow it no other.
 - No path has a tower twice, apart from the hop that closes a loop.
 - No path crosses the link that's down, or a link that doesn't exist.
-- Tracing never runs forever. Neither it nor putting the lines together into a network ever panics.
+- Tracing for the first report never runs forever. Neither it nor putting the lines together into a network ever panics.
 
 **The report** (src/report_rules.stet, claimed in src/report.stet and src/main.stet)
 - Every flag gets a line that starts with its line number.
 - Every range gets one line, in order, with its first and last address and the word for its verdict. `--faults` leaves out
   the healthy ones, and no others.
 - Once the command line is accepted, the exit code is 0 or 1 only if the whole report was written. It's 0 if no line is
-  flagged and every range is healthy, and 1 if not.
+  flagged, every range is healthy and no link that's tried is harmful, and 1 if not.
 - A report that exits with 0 or 1 has traced at least one customer block.
 - The link that's taken down is the one that `--down` names.
+
+**`--each-link`** (src/outage_rules.stet, claimed in src/outages.stet, src/report.stet and src/main.stet)
+- Every link that's up is tried once, and the links are ranked by blocks hurt.
+- Each harmful link gets a section, with just the blocks that it hurts, once each and in file order.
+- Unless a block is marked as cut off, each of its hurt addresses is in exactly one range, and no other address is in any.
+  The ranges are in order, and two that touch never have the same outward path.
+- Their paths and verdicts are the true ones with that link down. No path crosses it, or the link that `--down` names.
+- Exit code 0 means that there's no flag, and that every address of every block is healthy, and stays so whichever one link
+  is lost.
 
 **Only tested**
 - That a well-formed line is accepted, and that a good file and a good `--down` get a report at all.
@@ -103,9 +141,15 @@ text spells, and for how an address is printed.
 - The order of the flags, and that none is given twice.
 - Which bad line is named if there are several, and which failures exit with 2 and which with 3.
 - That splitting the lines and wording the report don't panic.
+- For `--each-link`: which hurt blocks are cut off, each link's name, the order of links that tie, the lines of counts and
+  which of them `--faults` leaves out, and that it ends without a panic.
 
 The main test, in src/model.tests, compares the whole output and the exit code with a plain model's. Its random networks
 lie all over the address space, and have default routes, short prefixes, gateways with up to three addresses, `--down` and
-`--faults`. test/large.sh runs 1,023 towers with 460,000 routes, which takes a few seconds and 220 MB.
+`--faults`. Another does the same for `--each-link`, and adds networks that are mostly healthy and have backup routes.
+
+test/large.sh runs 1,023 towers with 460,000 routes, which takes a few seconds and 220 MB. With `--each-link` it takes about
+5 seconds and 310 MB. That grows with the number of routes at each link's two towers, and with the length of the report,
+which is held in memory.
 
 **Checked at run time:** that the addresses and prefix lengths that go to and from Go fit their family.

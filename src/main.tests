@@ -106,6 +106,34 @@ test "with a link down, the backups take over on the way out and on the way back
   })
 }
 
+test "README.md's example of --each-link" with scenarios {
+  added = """
+
+    Without nairobi,ruiru:
+
+    Ruiru Market: 10.20.1.0/24 at ruiru (cut off)
+
+    Thika High School: 10.20.2.0/24 at thika (cut off)
+
+    Without ruiru,thika:
+
+    Thika High School: 10.20.2.0/24 at thika (cut off)
+
+    nairobi,ruiru: 2 blocks hurt, 2 cut off
+    ruiru,thika: 1 block hurt, 1 cut off
+    nairobi,kiambu: 0 blocks hurt, 0 cut off
+    kiambu,limuru: 0 blocks hurt, 0 cut off
+    4 links tried, 2 harmful. 2 blocks at risk.
+
+    """
+
+  with_tool(() => {
+    first = run_command("kiambu.net --down kiambu,ruiru").stdout
+    expect run_command("kiambu.net --each-link --down kiambu,ruiru")
+      == CommandResult { exit_code: 1, stdout: first + added }
+  })
+}
+
 test "only one link that exists can be taken down" with scenarios {
   with_tool(() => {
     expect run_command("kiambu.net --down {each("thika", "thika,ruiru,kiambu")}")

@@ -1,13 +1,15 @@
 # Notes
 
 ## Open questions about the spec
-None.
+- **Should `--routes` split a faulty range whose addresses pass the same towers by different routes?** The ticket doesn't
+  say. One set of brackets would blame the wrong route for some of them, against rule 4. So the range is split, and the line
+  of counts has each piece as a range. Those counts can then be higher than without `--routes`.
 
 ## Rules that must always hold
 1. At each tower, the longest matching usable prefix decides the next hop.
 2. The reported ranges cover each customer block exactly once. Rule 12 says what the sections of `--each-link` cover.
 3. A range is healthy only when its outward path arrives, and replies arrive for every address that its gateway lists.
-4. The path shown for a range is the path of every address in it, and not just of the first.
+4. The path shown for a range is the path of every address in it, and not just of the first. So are its brackets.
 5. No path crosses the link that's down, or a link that doesn't exist.
 6. Every prefix with stray host bits is flagged, and no line that can't be read is skipped.
 7. Every route and customer in the file is in the network that's traced.
@@ -20,6 +22,8 @@ None.
 13. No path shown under a link crosses that link, or the one that `--down` names.
 14. With `--each-link`, exit code 0 means that there's no flag, and that every range is healthy at the start and stays so
     whichever one link is lost.
+15. A prefix in brackets is that of the route that the tower chose: one of its own, which leads to the next tower on the line.
+16. `--routes` never changes an address's verdict, or the exit code.
 
 ## Other rules
 - Traffic starts at the gateway's tower. Replies go from the customer's tower to each address that the gateway lists.
@@ -35,7 +39,10 @@ None.
 - A `gateway` line is refused if it mixes IPv4 and IPv6, or has the same address twice, however it's spelled.
 - Customer blocks may overlap. Each is reported whole, and the part that another `customer` line takes vanishes.
 - A range that fails both outward and back is named for its outward fault. Both paths are printed.
-- Ranges that take the same towers to the same end are one range, even if different routes lead them there.
+- Ranges that take the same towers to the same end are one range, even if different routes lead them there. With
+  `--routes`, a faulty range is split just where the brackets on its `out:` line change. A healthy one is never split.
+- With `--routes`, each tower that passes traffic on has brackets, and the last name on a line has none. They show the route
+  that's chosen with the links that are down there, and on a `back:` line, the route for that line's address.
 - A path has no hop limit, so a long one that arrives is healthy.
 - An IPv4-mapped prefix, such as `::ffff:10.0.0.0/120`, is IPv6, and never matches IPv4 traffic.
 - The first line that can't be read stops the run, with no report. So does a tower that's unknown or declared twice, a
@@ -60,5 +67,6 @@ None.
 - Where blocks overlap, an address is hurt only in the block that it's healthy for. A cut-off heading names the whole block,
   and stands for just its addresses that were healthy.
 - Adjacent hurt addresses that now take the same outward path are one range, even if their paths differed at the start.
+  With `--routes`, their brackets have to be the same too.
 - The blocks hurt include those cut off. A block that several links hurt is at risk once.
 - `--faults` hides the lines of harmless links, but the last line still counts them.

@@ -4,6 +4,7 @@ import ./addresses { Address, Family, Prefix }
 
 pub type TowerId = Size     // A position in a Network's `towers`.
 pub type CustomerId = Size  // A position in a Network's `customers`.
+pub type RouteId = Size     // A position in a Tower's `routes`.
 
 // Whoever can be handed traffic at a tower.
 pub type Host = customer(CustomerId) | gateway

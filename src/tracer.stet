@@ -1,7 +1,7 @@
 // Follows an address from tower to tower.
 
 import ./addresses { Family, Position }
-import ./network { Host, Link, Network, Route, Target, TowerId }
+import ./network { Host, Link, Network, Route, RouteId, Target, TowerId }
 import ./prefix_table { PrefixTable }
 import ./routing_rules as rules
 
@@ -11,14 +11,16 @@ pub type Ending = delivered(Host) | no_route | loops_to(TowerId)
 // A path through the network. No tower is in it twice.
 pub data Trail { towers: List<TowerId>, ending: Ending }
 
-// Every address from the one that was traced through `last` takes this trail.
-pub data Traced { trail: Trail, last: Position }
+// Every address from the one that was traced through `last` takes this trail. If the tracer notes
+// routes, `routes` has the one that's chosen at each tower that passes the traffic on.
+pub data Traced { trail: Trail, routes: List<RouteId>, last: Position }
 
 // The tables that the towers use for one family of addresses while the links in `down` are down.
 pub type Tracer {
   pub readonly network: Network,
   pub readonly down: List<Link>,
   pub readonly family: Family,
+  pub readonly notes_routes: Bool,
   tables: List<PrefixTable>,
 }
   claim @tables.size == @network.towers.size
@@ -39,13 +41,18 @@ spec fn is_table_of(
     }
 }
 
-pub fn Tracer.new(network: Network, down: [Link], family: Family) -> Tracer {
+pub fn Tracer.new(
+  network: Network,
+  down: [Link],
+  family: Family,
+  notes_routes: Bool = false,
+) -> Tracer {
   claim identical(result.network, network), result.down == down, result.family == family
 
   var tables = List<PrefixTable>()
   for id in 0..network.towers.size { tables.push(table_of(network, down, id, family)) }
 
-  Tracer { network, down, family, tables }
+  Tracer { network, down, family, notes_routes, tables }
 }
 
 // A tower knows only of its own links, so this rebuilds just the tables at the ends of those that
@@ -79,7 +86,7 @@ fn works(network: Network, down: [Link], tower: TowerId, route: Route) -> Bool {
 }
 
 // The tower treats every address from the one asked about through `last` this way.
-data Hop { target: Target?, last: Position }
+data Hop { route: RouteId?, target: Target?, last: Position }
 
 fn Tracer.next_hop(self, tower: TowerId, position: Position) -> Hop {
   claim tower < @tables.size, position <= result.last
@@ -92,7 +99,8 @@ fn Tracer.next_hop(self, tower: TowerId, position: Position) -> Hop {
 
   table = @tables[tower]
   found = table.find(position)
-  Hop { target: found.winner.map(index => table.routes[index].target), last: found.last }
+  target = found.winner.map(index => table.routes[index].target)
+  Hop { route: found.winner, target, last: found.last }
 }
 
 pub fn Tracer.trace(self, from: TowerId, position: Position) -> Traced {
@@ -105,7 +113,7 @@ pub fn Tracer.trace(self, from: TowerId, position: Position) -> Traced {
 
   claim rules.stays_on_air(@network, @down, result.trail)
 
-  var towers: List<TowerId> = [from], last = i128.max_value()
+  var towers: List<TowerId> = [from], routes = List<RouteId>(), last = i128.max_value()
   loop {
     decreases @tables.size + 1 - towers.size
 
@@ -124,6 +132,10 @@ pub fn Tracer.trace(self, from: TowerId, position: Position) -> Traced {
     hop = @next_hop(towers[towers.size - 1], position)
     proof pigeonhole_in_range(towers, tower => tower, 0, @tables.size)
     last = min(last, hop.last)
+    if @notes_routes and hop.target is some(:neighbor(_)) and hop.route is some(route) {
+      routes.push(route)
+    }
+
     ending: Ending = match hop.target {
       none => :no_route
       some(:local(host)) => :delivered(host)
@@ -134,6 +146,6 @@ pub fn Tracer.trace(self, from: TowerId, position: Position) -> Traced {
       }
     }
 
-    return Traced { trail: Trail { towers, ending }, last }
+    return Traced { trail: Trail { towers, ending }, routes, last }
   }
 }

@@ -19,9 +19,10 @@ const triangle = """
   tower island
   """
 
-fn traced(text: Str, down: [Link] = []) -> Traced {
+fn traced(text: Str, down: [Link] = [], notes_routes: Bool = false) -> Traced {
   address = addresses.parse_address(text) else panic("it's valid")
-  Tracer.new(parser.parse(triangle).network, down, address.family).trace(0, address.position)
+  Tracer.new(parser.parse(triangle).network, down, address.family, notes_routes)
+    .trace(0, address.position)
 }
 
 test "traffic is delivered, loops or runs out of routes" {
@@ -55,6 +56,19 @@ test "a tower doesn't know that a link further on is down" {
 test "a route and its backup can both be down" {
   down = [Link { one_end: 0, other_end: 1 }, Link { one_end: 2, other_end: 0 }]
   expect traced("10.0.0.7", down).trail == Trail { towers: [0], ending: :no_route }
+}
+
+test "a route is noted for each tower that passes the traffic on, and only on request" {
+  // Tower a's route 0 is its gateway, and tower c's is Ann.
+  expect traced("10.0.0.7", notes_routes: true).routes == [1, 0]
+  expect traced("10.0.1.7", notes_routes: true).routes == [1, 0, 1]
+  expect traced("10.0.4.7", notes_routes: true).routes == [1]
+  expect traced("192.0.2.1", notes_routes: true).routes.is_empty()
+  expect traced("10.0.0.7").routes.is_empty()
+}
+
+test "with a link down, the route that's noted is the backup" {
+  expect traced("10.0.0.7", [Link { one_end: 0, other_end: 1 }], notes_routes: true).routes == [2]
 }
 
 test "a tracer whose links go down and come back traces like a new one" (masks: List<u8>) {

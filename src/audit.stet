@@ -1,32 +1,40 @@
 // Divides each customer's block into ranges that behave alike, and judges each one.
 
 import ./addresses { Address, Position }
-import ./network { CustomerId, GatewayAddresses, Link, Network, TowerId }
+import ./network { CustomerId, GatewayAddresses, Link, Network, RouteId, TowerId }
 import ./routing_rules as rules
 import ./tracer { Tracer, Trail }
 
 pub type Verdict = healthy | loops | vanishes | no_way_back
 
-pub data Range { first: Position, last: Position, outward: Trail, verdict: Verdict }
-  where first <= last
+// `routes` has those that are chosen along the outward trail. It's empty unless they were asked for
+// and the range is faulty, since a healthy range shows no paths.
+pub data Range {
+  first: Position,
+  last: Position,
+  outward: Trail,
+  routes: List<RouteId>,
+  verdict: Verdict,
+} where first <= last
 
 // The way back to one of a gateway's addresses. `to` is that address's place in the gateway's list.
-pub data Reply { to: Size, trail: Trail }
+// `routes` has those that are chosen along the trail, if they were asked for.
+pub data Reply { to: Size, trail: Trail, routes: List<RouteId> }
 
 // What happens to one customer's block. Replies are routed by where they're going and not by who
 // sent them, so all of its ranges share the way back.
 pub data Finding { ranges: List<Range>, back: Reply }
 
 // Returns a finding for each customer, in the same order.
-pub fn audit(network: Network, down: [Link]) -> List<Finding> {
+pub fn audit(network: Network, down: [Link], notes_routes: Bool = false) -> List<Finding> {
   proved require network.is_traceable()
   claim terminates
   claim never panics
   claim result.size == network.customers.size
   claim every id, finding in result { is_sound(network, down, id, finding) }
 
-  ipv4 = Tracer.new(network, down, :ipv4)
-  ipv6 = Tracer.new(network, down, :ipv6)
+  ipv4 = Tracer.new(network, down, :ipv4, notes_routes)
+  ipv6 = Tracer.new(network, down, :ipv6, notes_routes)
   var findings = List<Finding>()
   for id, customer in network.customers {
     invariant findings.size == id
@@ -180,18 +188,23 @@ fn deciding_reply(tracer: Tracer, from: TowerId, listed: GatewayAddresses) -> Re
   claim rules.is_deciding_reply(tracer.network, tracer.down, from, listed, result)
   claim rules.stays_on_air(tracer.network, tracer.down, result.trail)
 
-  first = Reply { to: 0, trail: tracer.trace(from, listed[0].position).trail }
+  first = trace_reply(tracer, from, listed, 0)
   if first.trail.ending != :delivered(:gateway) { return first }
   for to in 1..listed.size {
     invariant every i in 0..to {
       rules.reply_arrives(tracer.network, tracer.down, from, listed[i])
     }
 
-    trail = tracer.trace(from, listed[to].position).trail
-    if trail.ending != :delivered(:gateway) { return Reply { to, trail } }
+    reply = trace_reply(tracer, from, listed, to)
+    if reply.trail.ending != :delivered(:gateway) { return reply }
   }
 
   first
+}
+
+fn trace_reply(tracer: Tracer, from: TowerId, listed: GatewayAddresses, to: Size) -> Reply {
+  traced = tracer.trace(from, listed[to].position)
+  Reply { to, trail: traced.trail, routes: traced.routes }
 }
 
 // Each trace says how far its trail holds, so the next one starts just past that. The work depends
@@ -225,13 +238,15 @@ fn divide(
     traced = tracer.trace(from, next)
     end = min(traced.last, last)
     verdict = judge(id, traced.trail, back)
-    add_range(edit ranges, Range { first: next, last: end, outward: traced.trail, verdict })
+    routes: List<RouteId> = if verdict == :healthy { [] } else { traced.routes }
+    add_range(edit ranges, Range { first: next, last: end, outward: traced.trail, routes, verdict })
     if end == last { return ranges }
     next = end + 1
   }
 }
 
-// Different routes may lead the same way, and then adjacent addresses make one range.
+// Different routes may lead the same way, and then adjacent addresses make one range, unless those
+// routes are to be shown.
 fn add_range(edit ranges: List<Range>, take range: Range) {
   claim every position: Position {
     rules.times_covered(ranges, position)
@@ -243,7 +258,8 @@ fn add_range(edit ranges: List<Range>, take range: Range) {
   if ranges.last() is some(previous)
       and previous.last < first
       and previous.last + 1 == first
-      and previous.outward == range.outward {
+      and previous.outward == range.outward
+      and previous.routes == range.routes {
     first = previous.first
     _ = ranges.pop()
   }

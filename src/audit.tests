@@ -6,9 +6,9 @@ fn hub_and_spoke(hub: Str, spoke: Str) -> Network {
   parser.parse(text.replace(";", "\n")).network
 }
 
-fn verdicts(hub: Str, spoke: Str) -> List<Text> {
+fn verdicts(hub: Str, spoke: Str, notes_routes: Bool = false) -> List<Text> {
   parsed = hub_and_spoke(hub, spoke)
-  listed(parsed, audit(parsed, []))
+  listed(parsed, audit(parsed, [], notes_routes))
 }
 
 fn listed(parsed: Network, findings: [Finding]) -> List<Text> {
@@ -30,6 +30,23 @@ const ann = "customer 10.0.0.0/24 Ann;route 0.0.0.0/0 via hub"
 test "routes that lead the same way make one range" {
   expect verdicts("route 10.0.0.0/25 via spoke;route 10.0.0.128/25 via spoke", ann)
     == ["Ann 10.0.0.0-10.0.0.255 healthy"]
+}
+
+test "noted routes split a faulty range where they differ, and never a healthy one" {
+  hub = "route 10.0.0.0/8 via spoke;route 10.0.0.64/26 via spoke"
+  expect verdicts(hub, ann, notes_routes: true) == ["Ann 10.0.0.0-10.0.0.255 healthy"]
+  expect verdicts(hub, "customer 10.0.0.0/24 Ann") == ["Ann 10.0.0.0-10.0.0.255 no_way_back"]
+  expect verdicts(hub, "customer 10.0.0.0/24 Ann", notes_routes: true) == [
+    "Ann 10.0.0.0-10.0.0.63 no_way_back",
+    "Ann 10.0.0.64-10.0.0.127 no_way_back",
+    "Ann 10.0.0.128-10.0.0.255 no_way_back",
+  ]
+}
+
+test "a route that isn't chosen splits no range" {
+  hub = "route 10.0.0.0/8 via spoke;route 10.0.0.64/26 via hub"
+  expect verdicts(hub, "customer 10.0.0.0/24 Ann", notes_routes: true)
+    == ["Ann 10.0.0.0-10.0.0.255 no_way_back"]
 }
 
 test "a block is cut exactly where its behavior changes" {

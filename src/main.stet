@@ -1,4 +1,4 @@
-// towertrace [--down A,B] [--each-link] [--faults] FILE
+// towertrace [--down A,B] [--each-link] [--faults] [--routes] FILE
 //
 // Exits with 0 if all is well, 1 if a range isn't healthy, a line is flagged or a link that's tried
 // is harmful, 2 if the command line or the file can't be used, and 3 if the report couldn't be
@@ -22,6 +22,7 @@ data Options {
   down: Text?,           // take down the radio link between these two towers
   each_link: Bool,       // then show whom the loss of each link would hurt
   faults: Bool,          // leave out the healthy ranges and the harmless links
+  routes: Bool,          // show in each path the route that each tower chose
 }
 
 Options is cli.Cli { file as "FILE", down as "--down A,B" }
@@ -80,7 +81,7 @@ spec fn joined(lines: [Text]) -> [u8] { lines.flat_map(line => "{line}\n".bytes)
 // flag and no fault. --each-link adds to both.
 spec fn has_reported(options: Options, is_all_clear: Bool) -> Bool {
   any read_network(_) returned parsed {
-    any audit.audit(audited, down) returned findings {
+    any audit.audit(audited, down, _) returned findings {
       identical(audited, parsed.network)
         and findings.size > 0
         and (match options.down {
@@ -139,11 +140,11 @@ fn run(options: Options) -> Bool {
   if options.down is some(ends) { down.push(find_link(parsed.network, ends)) }
   if parsed.network.customers.is_empty() { fail Failure.bad_input("the file has no customers") }
 
-  findings = audit.audit(parsed.network, down)
+  findings = audit.audit(parsed.network, down, options.routes)
   var lines = report.render(parsed.network, down, parsed.flags, findings, options.faults)
   var is_all_clear = report.is_all_clear(parsed.flags, findings)
   if options.each_link {
-    trials = outages.try_each_link(parsed.network, down, findings)
+    trials = outages.try_each_link(parsed.network, down, findings, options.routes)
     lines.append(report.render_trials(parsed.network, trials, options.faults))
     if trials.any(trial => trial.is_harmful()) { is_all_clear = false }
     if is_all_clear {

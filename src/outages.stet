@@ -20,12 +20,18 @@ pub fn Trial.is_harmful(self) -> Bool { not @hurt.is_empty() }
 
 // Returns a trial for each link that's up, with those that hurt the most blocks first. `start` is
 // the audit of the network with the links in `down` down, and they stay down throughout.
-pub fn try_each_link(network: Network, down: [Link], start: [Finding]) -> List<Trial> {
+pub fn try_each_link(
+  network: Network,
+  down: [Link],
+  start: [Finding],
+  notes_routes: Bool = false,
+) -> List<Trial> {
   proved require network.is_traceable(), start.size == network.customers.size
   proved require every id, finding in start { audit.is_sound(network, down, id, finding) }
   claim rules.are_true_trials(network, down, result)
 
-  var ipv4 = Tracer.new(network, down, :ipv4), ipv6 = Tracer.new(network, down, :ipv6)
+  var ipv4 = Tracer.new(network, down, :ipv4, notes_routes)
+  var ipv6 = Tracer.new(network, down, :ipv6, notes_routes)
   var needs = List<Set<Link>>()
   for id, customer in network.customers {
     needs.push(match customer.block.family {

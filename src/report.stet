@@ -3,7 +3,7 @@
 import printf
 import ./addresses { Family, Position }
 import ./audit { Finding, Reply, Verdict }
-import ./network { Customer, CustomerId, Host, Link, Network }
+import ./network { Customer, CustomerId, Host, Link, Network, RouteId }
 import ./outages { Trial }
 import ./parser { Flag, Slip }
 import ./report_rules as rules
@@ -138,7 +138,7 @@ fn customer_rows(
 
     rows.push(:range(family, range.first, range.last, range.verdict))
     if range.verdict == :healthy { continue }
-    rows.push(:other("    out:  {describe(network, range.outward, :customer(id))}"))
+    rows.push(:other("    out:  {describe(network, range.outward, range.routes, :customer(id))}"))
     rows.push(:other("    back: {describe_reply(network, family, finding.back)}"))
   }
 
@@ -198,8 +198,17 @@ table words_for(verdict: Verdict) -> Str {
   :no_way_back => "no way back"
 }
 
-fn describe(network: Network, trail: Trail, meant_for: Host) -> Text {
-  towers = trail.towers.map(tower => network.towers[tower].name).join(" > ")
+fn describe(network: Network, trail: Trail, routes: [RouteId], meant_for: Host) -> Text {
+  var towers = ""
+  for index, id in trail.towers {
+    tower = network.towers[id]
+    if index > 0 { towers.add(" > ") }
+    towers.add(tower.name)
+    if routes.get(index) is some(route) {
+      towers.add(" [{addresses.format_prefix(tower.routes[route].prefix)}]")
+    }
+  }
+
   match trail.ending {
     :loops_to(next) => "{towers} > {network.towers[next].name} (loop)"
     :no_route => "{towers} (no usable route)"
@@ -213,7 +222,7 @@ fn describe(network: Network, trail: Trail, meant_for: Host) -> Text {
 }
 
 fn describe_reply(network: Network, family: Family, reply: Reply) -> Text {
-  path = describe(network, reply.trail, :gateway)
+  path = describe(network, reply.trail, reply.routes, :gateway)
   listed = network.gateways[family].addresses
   if listed.size == 1 { return path }
   "{path} for {addresses.format_address(family, listed[reply.to].position)}"

@@ -21,6 +21,7 @@ data World {
   down: (Int, Int)?,
   lines: List<Line>,
   only_faults: Bool,
+  shows_routes: Bool = false,
   lost: (Int, Int)? = none,  // The link that --each-link is trying.
 }
 
@@ -223,6 +224,7 @@ fn World.walk(self, from: Int, spot: Spot, goal: Int) -> Text {
       :route(via) => tower = via
     }
 
+    if @shows_routes { path.add(" [{@lines[index].block.masked()}]") }
     path.add(" > t{tower}")
   }
 
@@ -233,6 +235,10 @@ fn verdict_of(out: Str, backs: [Text]) -> Text {
   if out.ends_with("(loop)") { return "loops" }
   if not out.ends_with("(arrives)") { return "vanishes" }
   if backs.all(back => back.ends_with("(arrives)")) { "healthy" } else { "no way back" }
+}
+
+fn without_brackets(path: Str) -> Text {
+  path.words().filter(word => not word.starts_with("[")).join(" ")
 }
 
 data Fate { piece: Block, verdict: Text, out: Text, back: Text }
@@ -248,7 +254,15 @@ fn World.fates(self, index: Int) -> List<Fate> {
   back = backs[chosen] + if goals.size > 1 { " for {gateway.block.spot.text()}" } else { "" }
   @pieces(customer.block).map(piece => {
     out = @walk(gateway.tower, piece.first(), index)
-    Fate { piece, verdict: verdict_of(out, backs), out, back }
+    verdict = verdict_of(out, backs)
+
+    // Pieces are joined where `out` is the same, and a healthy one shows no brackets to differ in.
+    Fate {
+      piece,
+      verdict,
+      out: if verdict == "healthy" { without_brackets(out) } else { out },
+      back,
+    }
   })
 }
 
@@ -306,6 +320,7 @@ fn World.expected(self) -> CommandResult {
 fn World.arguments(self) -> Text {
   var arguments = if @only_faults { "- --faults" } else { "-" }
   if @down is some((a, b)) { arguments.add(" --down t{a},t{b}") }
+  if @shows_routes { arguments.add(" --routes") }
   arguments
 }
 
@@ -526,4 +541,51 @@ test "the wired networks have every kind of harm, and every change of exit code"
   }
 
   expect codes.size == 4 and codes.has((0, 0)) and codes.has((0, 1))
+}
+
+fn World.with_routes(self) -> World { World { ..self, shows_routes: true } }
+
+test "the report with --routes matches the model's, and keeps its exit code" (seed: u64)
+    with scenarios {
+  set_time_limit(120s)
+  scenarios.run(main.main, autostart: false, () => {
+    for region in Region.all {
+      plain = random_world(seed, region)
+      world = plain.with_routes()
+      outcome = run_command(world.arguments(), input: world.file().0)
+      expect outcome == world.expected()
+      expect outcome.exit_code == run_command(plain.arguments(), input: plain.file().0).exit_code
+    }
+  })
+}
+
+test "so does the report with --routes and --each-link" (seed: u64) with scenarios {
+  set_time_limit(120s)
+  scenarios.run(main.main, autostart: false, () => {
+    for region in Region.all {
+      plain = wired_world(seed, region)
+      world = plain.with_routes()
+      outcome = run_command("{world.arguments()} --each-link", input: world.file().0)
+      expect outcome == world.expected_with_each_link()
+      expect outcome.exit_code
+        == run_command("{plain.arguments()} --each-link", input: plain.file().0).exit_code
+    }
+  })
+}
+
+// How many faulty ranges the first report has, and how many the sections of --each-link add.
+fn World.faulty_ranges(self) -> (Int, Int) {
+  first = @expected().stdout.count("out:")
+  (first, @expected_with_each_link().stdout.count("out:") - first)
+}
+
+test "the networks have ranges that --routes splits, at the start and under a link" {
+  set_time_limit(120s)
+  counts = List.filled_by(300, seed => {
+    world = wired_world(u64(seed), Region.all[seed % Region.all.size])
+    (world.faulty_ranges(), world.with_routes().faulty_ranges())
+  })
+
+  expect counts.count(((plain, split)) => split.0 > plain.0) >= 5
+  expect counts.count(((plain, split)) => split.1 > plain.1) >= 5
 }

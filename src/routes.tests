@@ -211,3 +211,43 @@ test "the sections of --each-link have brackets, and cut-off blocks have no path
       == CommandResult { exit_code: 1, stdout: expected }
   })
 }
+
+const two_routes = """
+  link hub mast
+  tower hub
+    gateway 198.51.100.1
+    route 10.0.0.0/8 via mast
+    route 10.0.0.128/25 via mast
+  tower mast
+    customer 10.0.0.0/24 Ann
+  """
+
+test "a faulty range is split where its brackets change, and each piece is counted" with scenarios {
+  expected = """
+    Ann: 10.0.0.0/24 at mast
+      10.0.0.0 - 10.0.0.127: no way back
+        out:  hub [10.0.0.0/8] > mast (arrives)
+        back: mast (no usable route)
+      10.0.0.128 - 10.0.0.255: no way back
+        out:  hub [10.0.0.128/25] > mast (arrives)
+        back: mast (no usable route)
+
+    1 block in 2 ranges: 0 healthy, 0 looping, 0 vanishing, 2 with no way back. 0 flags.
+
+    """
+
+  with_tool(() => {
+    expect run_command("- --routes", input: two_routes)
+      == CommandResult { exit_code: 1, stdout: expected }
+    expect run_command("-", input: two_routes).stdout.contains("10.0.0.0 - 10.0.0.255: no way back")
+  })
+}
+
+test "the last tower's routes aren't shown, so they split no range" with scenarios {
+  input = "tower hub\ngateway 192.0.2.1 192.0.2.2\ncustomer 192.0.2.0/24 Ann"
+  with_tool(() => {
+    outcome = run_command("- --routes", input: input)
+    expect outcome.stdout.contains("192.0.2.1 - 192.0.2.2: vanishes\n")
+    expect outcome == run_command("-", input: input)
+  })
+}

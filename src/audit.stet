@@ -32,6 +32,9 @@ pub fn audit(network: Network, down: [Link], notes_routes: Bool = false) -> List
   claim never panics
   claim result.size == network.customers.size
   claim every id, finding in result { is_sound(network, down, id, finding) }
+  claim every id, finding in result {
+    rules.has_true_routes(network, down, id, notes_routes, finding)
+  }
 
   ipv4 = Tracer.new(network, down, :ipv4, notes_routes)
   ipv6 = Tracer.new(network, down, :ipv6, notes_routes)
@@ -79,6 +82,7 @@ fn audit_customer(tracer: Tracer, id: CustomerId) -> Finding {
   proved require tracer.network.is_traceable(), id < tracer.network.customers.size
   proved require tracer.network.customers[id].block.family == tracer.family
   claim is_sound(tracer.network, tracer.down, id, result)
+  claim rules.has_true_routes(tracer.network, tracer.down, id, tracer.notes_routes, result)
 
   customer = tracer.network.customers[id]
   gateway =
@@ -94,6 +98,7 @@ pub fn new_faults(tracer: Tracer, id: CustomerId, start: Finding) -> Finding {
   proved require tracer.network.customers[id].block.family == tracer.family
   proved require rules.are_widest(start.ranges)
   claim are_new_faults(tracer.network, tracer.down, id, start, result)
+  claim rules.has_true_routes(tracer.network, tracer.down, id, tracer.notes_routes, result)
 
   gateway = tracer.network.gateways[tracer.family]
   back = deciding_reply(tracer, tracer.network.customers[id].tower, gateway.addresses)
@@ -169,7 +174,7 @@ pub spec fn are_new_faults(
 }
 
 // Every address in the range takes its outward trail, which stays on the air and decides its
-// verdict.
+// verdict. Any routes that it has are theirs too.
 spec fn is_traced(
   tracer: Tracer,
   from: TowerId,
@@ -180,6 +185,9 @@ spec fn is_traced(
   rules.is_uniform(tracer.network, tracer.down, from, tracer.family, range)
     and rules.stays_on_air(tracer.network, tracer.down, range.outward)
     and range.verdict == judge(id, range.outward, back)
+    and rules.has_outward_routes(
+      tracer.network, tracer.down, tracer.family, tracer.notes_routes, range,
+    )
 }
 
 // Returns the first reply that fails, or the first of all if every one arrives.
@@ -187,6 +195,7 @@ fn deciding_reply(tracer: Tracer, from: TowerId, listed: GatewayAddresses) -> Re
   proved require every address in listed { address.family == tracer.family }
   claim rules.is_deciding_reply(tracer.network, tracer.down, from, listed, result)
   claim rules.stays_on_air(tracer.network, tracer.down, result.trail)
+  claim rules.has_reply_routes(tracer.network, tracer.down, listed, tracer.notes_routes, result)
 
   first = trace_reply(tracer, from, listed, 0)
   if first.trail.ending != :delivered(:gateway) { return first }

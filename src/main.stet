@@ -81,8 +81,9 @@ spec fn joined(lines: [Text]) -> [u8] { lines.flat_map(line => "{line}\n".bytes)
 // flag and no fault. --each-link adds to both.
 spec fn has_reported(options: Options, is_all_clear: Bool) -> Bool {
   any read_network(_) returned parsed {
-    any audit.audit(audited, down, _) returned findings {
+    any audit.audit(audited, down, notes_routes) returned findings {
       identical(audited, parsed.network)
+        and notes_routes == options.routes
         and findings.size > 0
         and (match options.down {
           none => down.size == 0
@@ -98,6 +99,7 @@ spec fn has_reported(options: Options, is_all_clear: Bool) -> Bool {
                 network,
                 down,
                 only_faults,
+                notes_routes,
                 lines,
                 report_rules.is_faultless(flags, findings),
                 is_all_clear,
@@ -117,6 +119,7 @@ spec fn has_added_trials(
   network: Network,
   down: [Link],
   only_faults: Bool,
+  notes_routes: Bool,
   lines: [Text],
   was_faultless: Bool,
   is_all_clear: Bool,
@@ -125,6 +128,9 @@ spec fn has_added_trials(
     identical(named, network)
       and only_harmful == only_faults
       and outage_rules.are_true_trials(network, down, trials)
+      and (every trial in trials {
+        outage_rules.has_true_routes(network, down, notes_routes, trial)
+      })
       and io.printed() == joined(lines + added)
       and is_all_clear == (was_faultless and every trial in trials { trial.hurt.size == 0 })
       and if is_all_clear { outage_rules.survives_any_loss(network, down) }

@@ -91,6 +91,26 @@ pub spec fn are_true_trials(network: Network, down: [Link], trials: [Trial]) -> 
     and every i in 1..trials.size { trials[i - 1].hurt.size >= trials[i].hurt.size }
 }
 
+// The routes under a link are those that are chosen with it down.
+pub spec fn has_true_routes(
+  network: Network,
+  down: [Link],
+  notes_routes: Bool,
+  trial: Trial,
+) -> Bool {
+  every hurt in trial.hurt {
+    if hurt.harm is :faults(faults) {
+      routing_rules.has_true_routes(
+        network,
+        down + [trial.link],
+        hurt.customer,
+        notes_routes,
+        faults,
+      )
+    }
+  }
+}
+
 // Every address of every block is healthy, and stays so whichever one link is lost.
 pub spec fn survives_any_loss(network: Network, down: [Link]) -> Bool {
   every id, customer in network.customers {

@@ -29,6 +29,7 @@ pub fn try_each_link(
   proved require network.is_traceable(), start.size == network.customers.size
   proved require every id, finding in start { audit.is_sound(network, down, id, finding) }
   claim rules.are_true_trials(network, down, result)
+  claim every trial in result { rules.has_true_routes(network, down, notes_routes, trial) }
 
   var ipv4 = Tracer.new(network, down, :ipv4, notes_routes)
   var ipv6 = Tracer.new(network, down, :ipv6, notes_routes)
@@ -47,6 +48,8 @@ pub fn try_each_link(
     invariant every trial in trials {
       rules.lists_hurt(network, down, trial.link, network.customers.size, trial.hurt)
     }
+
+    invariant every trial in trials { rules.has_true_routes(network, down, notes_routes, trial) }
 
     lost = down + [link]
     ipv4.set_down(lost)
@@ -158,15 +161,18 @@ fn find_hurt(
 ) -> List<Hurt> {
   proved require are_tracers_of(ipv4.network, ipv4, ipv6), ipv4.network.is_traceable()
   proved require ipv4.down == down + [link], ipv6.down == ipv4.down
+  proved require ipv6.notes_routes == ipv4.notes_routes
   proved require start.size == ipv4.network.customers.size, needs.size == start.size
   proved require every id, finding in start { audit.is_sound(ipv4.network, down, id, finding) }
   proved require every id, links in needs { has_needs(ipv4.network, down, id, links) }
   claim rules.lists_hurt(ipv4.network, down, link, start.size, result)
+  claim rules.has_true_routes(ipv4.network, down, ipv4.notes_routes, Trial { link, hurt: result })
 
   network = ipv4.network
   var islands = join_towers(network, ipv4.down), hurt = List<Hurt>()
   for id, customer in network.customers {
     invariant rules.lists_hurt(network, down, link, id, hurt)
+    invariant rules.has_true_routes(network, down, ipv4.notes_routes, Trial { link, hurt })
 
     if not needs[id].has(link_between(link.one_end, link.other_end)) { continue }
     faults = match customer.block.family {

@@ -3,7 +3,7 @@
 
 import ./addresses { Address, Family, Position, Prefix }
 import ./audit { Finding, Range, Reply, Verdict }
-import ./network { CustomerId, Link, Network, Route, Target, TowerId }
+import ./network { CustomerId, Link, Network, Route, RouteId, Target, TowerId }
 import ./tracer { Trail }
 
 pub spec fn holds(prefix: Prefix, position: Position) -> Bool {
@@ -92,6 +92,100 @@ pub spec fn follows(
       :no_route => sends(network, down, last, family, position, none)
       :loops_to(next) =>
         towers.has(next) and sends(network, down, last, family, position, :neighbor(next))
+    }
+}
+
+// This is one of the tower's own routes, and the best of those that are usable for this address.
+pub spec fn chooses(
+  network: Network,
+  down: [Link],
+  tower: TowerId,
+  family: Family,
+  position: Position,
+  best: RouteId,
+) -> Bool {
+  if tower >= network.towers.size { return false }
+  routes = network.towers[tower].routes
+  best < routes.size
+    and is_usable(network, down, tower, family, routes[best])
+    and holds(routes[best].prefix, position)
+    and every index, route in routes {
+      if is_usable(network, down, tower, family, route) and holds(route.prefix, position) {
+        beats(routes[best], best, route, index)
+      }
+    }
+}
+
+pub spec fn leads_to(network: Network, tower: TowerId, route: RouteId, next: TowerId) -> Bool {
+  tower < network.towers.size
+    and route < network.towers[tower].routes.size
+    and network.towers[tower].routes[route].target == :neighbor(next)
+}
+
+// Each tower that passes the traffic on has the route that it chooses for this address, which leads
+// to the next tower. The last one passes it on only if that closes a loop.
+pub spec fn are_routes_along(
+  network: Network,
+  down: [Link],
+  family: Family,
+  position: Position,
+  trail: Trail,
+  routes: [RouteId],
+) -> Bool {
+  towers = trail.towers
+  last = towers.size - 1
+  towers.size > 0
+    and (match trail.ending {
+      :loops_to(next) =>
+        routes.size == towers.size and leads_to(network, towers[last], routes[last], next)
+      :delivered(_) | :no_route => routes.size == last
+    })
+    and (every i in 0..last { leads_to(network, towers[i], routes[i], towers[i + 1]) })
+    and every i, route in routes { chooses(network, down, towers[i], family, position, route) }
+}
+
+// If routes are noted, a faulty range has those of every address in it. Any other has none.
+pub spec fn has_outward_routes(
+  network: Network,
+  down: [Link],
+  family: Family,
+  notes_routes: Bool,
+  range: Range,
+) -> Bool {
+  if not notes_routes or range.verdict == :healthy { return range.routes.size == 0 }
+  every position: Position {
+    if range.first <= position <= range.last {
+      are_routes_along(network, down, family, position, range.outward, range.routes)
+    }
+  }
+}
+
+// If routes are noted, a reply has those for its own address. Otherwise it has none.
+pub spec fn has_reply_routes(
+  network: Network,
+  down: [Link],
+  listed: [Address],
+  notes_routes: Bool,
+  reply: Reply,
+) -> Bool {
+  if not notes_routes { return reply.routes.size == 0 }
+  address = listed.get(reply.to) else return false
+  are_routes_along(network, down, address.family, address.position, reply.trail, reply.routes)
+}
+
+pub spec fn has_true_routes(
+  network: Network,
+  down: [Link],
+  id: CustomerId,
+  notes_routes: Bool,
+  finding: Finding,
+) -> Bool {
+  customer = network.customers.get(id) else return false
+  family = customer.block.family
+  gateway = network.gateways.get(family) else return false
+  has_reply_routes(network, down, gateway.addresses, notes_routes, finding.back)
+    and every range in finding.ranges {
+      has_outward_routes(network, down, family, notes_routes, range)
     }
 }
 
@@ -193,10 +287,13 @@ pub spec fn deserves(id: CustomerId, outward: Trail, back: Trail, verdict: Verdi
   }
 }
 
-// The ranges are in order, and none is cut where the outward trail stays the same.
+spec fn are_alike(a: Range, b: Range) -> Bool { a.outward == b.outward and a.routes == b.routes }
+
+// The ranges are in order, and none is cut where the outward trail and any noted routes stay the
+// same.
 pub spec fn are_widest(ranges: [Range]) -> Bool {
   every i in 1..ranges.size {
-    ranges[i - 1].last + 1 == ranges[i].first and ranges[i - 1].outward != ranges[i].outward
+    ranges[i - 1].last + 1 == ranges[i].first and not are_alike(ranges[i - 1], ranges[i])
   }
 }
 
@@ -204,7 +301,7 @@ pub spec fn are_widest(ranges: [Range]) -> Bool {
 pub spec fn are_widest_with_gaps(ranges: [Range]) -> Bool {
   every i in 1..ranges.size {
     ranges[i - 1].last < ranges[i].first
-      and (ranges[i - 1].last + 1 < ranges[i].first or ranges[i - 1].outward != ranges[i].outward)
+      and (ranges[i - 1].last + 1 < ranges[i].first or not are_alike(ranges[i - 1], ranges[i]))
   }
 }
 

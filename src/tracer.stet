@@ -48,6 +48,7 @@ pub fn Tracer.new(
   notes_routes: Bool = false,
 ) -> Tracer {
   claim identical(result.network, network), result.down == down, result.family == family
+  claim result.notes_routes == notes_routes
 
   var tables = List<PrefixTable>()
   for id in 0..network.towers.size { tables.push(table_of(network, down, id, family)) }
@@ -59,6 +60,7 @@ pub fn Tracer.new(
 // go down or come back up.
 pub fn Tracer.set_down(edit self, down: [Link]) {
   claim identical(@network, old @network), @down == down, @family == old @family
+  claim @notes_routes == old @notes_routes
 
   changed = down.filter(link => not @down.has(link)) + @down.filter(link => not down.has(link))
   for id in 0..@tables.size {
@@ -94,7 +96,14 @@ fn Tracer.next_hop(self, tower: TowerId, position: Position) -> Hop {
   claim every other: Position {
     if position <= other <= result.last {
       rules.sends(@network, @down, tower, @family, other, result.target)
+        and if result.route is some(route) {
+          rules.chooses(@network, @down, tower, @family, other, route)
+        }
     }
+  }
+
+  claim if result.target is some(:neighbor(next)) {
+    result.route is some(route) and rules.leads_to(@network, tower, route, next)
   }
 
   table = @tables[tower]
@@ -112,6 +121,12 @@ pub fn Tracer.trace(self, from: TowerId, position: Position) -> Traced {
   }
 
   claim rules.stays_on_air(@network, @down, result.trail)
+  claim if not @notes_routes { result.routes.size == 0 }
+  claim every other: Position {
+    if @notes_routes and position <= other <= result.last {
+      rules.are_routes_along(@network, @down, @family, other, result.trail, result.routes)
+    }
+  }
 
   var towers: List<TowerId> = [from], routes = List<RouteId>(), last = i128.max_value()
   loop {
@@ -125,6 +140,16 @@ pub fn Tracer.trace(self, from: TowerId, position: Position) -> Traced {
       if position <= other <= last {
         every i in 1..towers.size {
           rules.sends(@network, @down, towers[i - 1], @family, other, :neighbor(towers[i]))
+        }
+      }
+    }
+
+    invariant routes.size == if @notes_routes { towers.size - 1 } else { 0 }
+    invariant every i, route in routes { rules.leads_to(@network, towers[i], route, towers[i + 1]) }
+    invariant every other: Position {
+      if position <= other <= last {
+        every i, route in routes {
+          rules.chooses(@network, @down, towers[i], @family, other, route)
         }
       }
     }

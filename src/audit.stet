@@ -363,6 +363,50 @@ pub proof fn verdicts_are_exact(network: Network, down: [Link], id: CustomerId, 
   }
 }
 
+// However two findings cut a block into ranges, as with and without --routes, they give an address
+// the same verdict.
+pub proof fn verdicts_agree(
+  network: Network,
+  down: [Link],
+  id: CustomerId,
+  a: Finding,
+  b: Finding,
+  in_a: Range,
+  in_b: Range,
+  position: Position,
+) {
+  require is_truly_judged(network, down, id, a), is_truly_judged(network, down, id, b)
+  require a.ranges.has(in_a), in_a.first <= position <= in_a.last
+  require b.ranges.has(in_b), in_b.first <= position <= in_b.last
+  claim in_a.verdict == in_b.verdict
+
+  family = network.customers[id].block.family
+  from = network.gateways[family].tower
+  verdict_is_exact(network, down, id, in_a, a.back, position)
+  verdict_is_exact(network, down, id, in_b, b.back, position)
+  rules.has_one_trail(network, down, from, family, position, in_a.outward, in_b.outward)
+}
+
+// If one audit finds a block wholly healthy, so does any other. So --routes can't change what the
+// first report does to the exit code.
+pub proof fn all_clears_agree(
+  network: Network,
+  down: [Link],
+  id: CustomerId,
+  a: Finding,
+  b: Finding,
+) {
+  require is_sound(network, down, id, a), is_sound(network, down, id, b)
+  require every range in a.ranges { range.verdict == :healthy }
+  claim every range in b.ranges { range.verdict == :healthy } by {
+    prove rules.times_covered(b.ranges, range.first) > 0
+    prove rules.times_covered(a.ranges, range.first) == 1
+    if a.ranges.first_where(other => other.first <= range.first <= other.last) is some(other) {
+      verdicts_agree(network, down, id, a, b, other, range, range.first)
+    }
+  }
+}
+
 proof fn verdict_is_exact(
   network: Network,
   down: [Link],

@@ -156,6 +156,24 @@ pub proof fn harmless_means_safe(
   }
 }
 
+// If one set of trials finds no link harmful, nor does any other. So --routes can't change what
+// --each-link does to the exit code.
+pub proof fn harmless_trials_agree(network: Network, down: [Link], a: [Trial], b: [Trial]) {
+  require are_true_trials(network, down, a), are_true_trials(network, down, b)
+  require every trial in a { trial.hurt.size == 0 }
+  claim every trial in b { trial.hurt.size == 0 } by {
+    if trial.hurt.first() is some(hurt) {
+      prove every position: Position {
+        not hurts(network, down, trial.link, hurt.customer, position)
+      } by {
+        if hurts(network, down, trial.link, hurt.customer, position) {
+          survives_loss(network, down, a, hurt.customer, position, trial.link)
+        }
+      }
+    }
+  }
+}
+
 // The link was either tried, or down already.
 proof fn survives_loss(
   network: Network,
@@ -167,7 +185,7 @@ proof fn survives_loss(
 ) {
   require are_true_trials(network, down, trials), every trial in trials { trial.hurt.size == 0 }
   require is_healthy(network, down, id, position), holds(network.customers[id].block, position)
-  require network.links.has(link)
+  require network.has_link(link.one_end, link.other_end)
   claim is_healthy(network, down + [link], id, position)
 
   if trials.first_where(trial => joins(trial.link, link.one_end, link.other_end)) is some(trial) {

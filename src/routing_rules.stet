@@ -328,6 +328,24 @@ proof fn sends_one_way(
   claim a == b
 }
 
+// Of its routes with one prefix, a tower only ever chooses one. So where noted routes differ, the
+// brackets do too.
+pub proof fn same_prefix_same_route(
+  network: Network,
+  down: [Link],
+  tower: TowerId,
+  family: Family,
+  a: RouteId,
+  a_position: Position,
+  b: RouteId,
+  b_position: Position,
+) {
+  require chooses(network, down, tower, family, a_position, a)
+  require chooses(network, down, tower, family, b_position, b)
+  require network.towers[tower].routes[a].prefix == network.towers[tower].routes[b].prefix
+  claim a == b
+}
+
 // The rules leave no choice of trail. So an address that could be shown to arrive can't also be
 // shown to loop or vanish, and a trail can't be cut short or padded.
 pub proof fn has_one_trail(

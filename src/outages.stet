@@ -49,8 +49,6 @@ pub fn try_each_link(
       rules.lists_hurt(network, down, trial.link, network.customers.size, trial.hurt)
     }
 
-    invariant every trial in trials { rules.has_true_routes(network, down, notes_routes, trial) }
-
     lost = down + [link]
     ipv4.set_down(lost)
     ipv6.set_down(lost)

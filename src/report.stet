@@ -1,7 +1,7 @@
 // Puts the findings into words.
 
 import printf
-import ./addresses { Family, Position }
+import ./addresses { Family, Position, Prefix }
 import ./audit { Finding, Reply, Verdict }
 import ./network { Customer, CustomerId, Host, Link, Network, RouteId }
 import ./outages { Trial }
@@ -17,6 +17,10 @@ pub type Row =
   | cut_off(CustomerId)
   | range(family: Family, first: Position, last: Position, verdict: Verdict)
   | other(Text)
+
+// The prefixes that have been put in brackets so far. The same few are on most paths, and asking Go
+// to spell one costs far more than looking it up.
+type Spellings = Map<Prefix, Text>
 
 // Returns the lines of the report.
 pub fn render(
@@ -70,10 +74,11 @@ fn lay_out(
     rows.push(:other(""))
   }
 
+  var spellings = Spellings()
   for id, finding in findings {
     invariant rules.shows_findings(rows, network, flags, findings, id, only_faults)
 
-    rows.append(customer_rows(network, id, finding, only_faults))
+    rows.append(customer_rows(network, id, finding, only_faults, edit spellings))
   }
 
   rows.push(:other(summary(flags, findings)))
@@ -83,11 +88,11 @@ fn lay_out(
 fn lay_out_trials(network: Network, trials: [Trial], only_faults: Bool) -> List<Row> {
   claim rules.claimed_rows(result) == rules.sections_of(network, trials)
 
-  var rows: List<Row> = [:other("")]
+  var rows: List<Row> = [:other("")], spellings = Spellings()
   for index, trial in trials {
     invariant rules.claimed_rows(rows) == rules.sections_of(network, trials[..index])
 
-    rows.append(section_rows(network, trial))
+    rows.append(section_rows(network, trial, edit spellings))
   }
 
   for trial in trials {
@@ -100,7 +105,7 @@ fn lay_out_trials(network: Network, trials: [Trial], only_faults: Bool) -> List<
   rows
 }
 
-fn section_rows(network: Network, trial: Trial) -> List<Row> {
+fn section_rows(network: Network, trial: Trial, edit spellings: Spellings) -> List<Row> {
   claim rules.claimed_rows(result) == rules.section_of(network, trial)
 
   if not trial.is_harmful() { return [] }
@@ -111,7 +116,7 @@ fn section_rows(network: Network, trial: Trial) -> List<Row> {
 
     rows.append(match hurt.harm {
       :cut_off => [:cut_off(hurt.customer), :other("")]
-      :faults(finding) => customer_rows(network, hurt.customer, finding, false)
+      :faults(finding) => customer_rows(network, hurt.customer, finding, false, edit spellings)
     })
   }
 
@@ -123,6 +128,7 @@ fn customer_rows(
   id: CustomerId,
   finding: Finding,
   only_faults: Bool,
+  edit spellings: Spellings,
 ) -> List<Row> {
   claim id < network.customers.size
   claim rules.claimed_rows(result)
@@ -138,8 +144,9 @@ fn customer_rows(
 
     rows.push(:range(family, range.first, range.last, range.verdict))
     if range.verdict == :healthy { continue }
-    rows.push(:other("    out:  {describe(network, range.outward, range.routes, :customer(id))}"))
-    rows.push(:other("    back: {describe_reply(network, family, finding.back)}"))
+    outward = describe(network, range.outward, range.routes, :customer(id), edit spellings)
+    rows.push(:other("    out:  {outward}"))
+    rows.push(:other("    back: {describe_reply(network, family, finding.back, edit spellings)}"))
   }
 
   rows.push(:other(""))
@@ -198,14 +205,21 @@ table words_for(verdict: Verdict) -> Str {
   :no_way_back => "no way back"
 }
 
-fn describe(network: Network, trail: Trail, routes: [RouteId], meant_for: Host) -> Text {
+fn describe(
+  network: Network,
+  trail: Trail,
+  routes: [RouteId],
+  meant_for: Host,
+  edit spellings: Spellings,
+) -> Text {
   var towers = ""
   for index, id in trail.towers {
     tower = network.towers[id]
     if index > 0 { towers.add(" > ") }
     towers.add(tower.name)
     if routes.get(index) is some(route) {
-      towers.add(" [{addresses.format_prefix(tower.routes[route].prefix)}]")
+      prefix = tower.routes[route].prefix
+      towers.add(" [{spellings.get_or_insert_by(prefix, () => addresses.format_prefix(prefix))}]")
     }
   }
 
@@ -221,8 +235,13 @@ fn describe(network: Network, trail: Trail, routes: [RouteId], meant_for: Host) 
   }
 }
 
-fn describe_reply(network: Network, family: Family, reply: Reply) -> Text {
-  path = describe(network, reply.trail, reply.routes, :gateway)
+fn describe_reply(
+  network: Network,
+  family: Family,
+  reply: Reply,
+  edit spellings: Spellings,
+) -> Text {
+  path = describe(network, reply.trail, reply.routes, :gateway, edit spellings)
   listed = network.gateways[family].addresses
   if listed.size == 1 { return path }
   "{path} for {addresses.format_address(family, listed[reply.to].position)}"

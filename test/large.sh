@@ -56,7 +56,7 @@ test "$(tail -n 1 out)" = '1,533 links tried, 1,022 harmful. 51,100 blocks at ri
 
 # With --routes, each of those paths that leaves its first tower has brackets.
 code=0
-timeout 120 "$PROGRAM" network --each-link --routes > out || code=$?
+timeout 60 "$PROGRAM" network --each-link --routes > out || code=$?
 test "$code" = 1
 test "$(grep -c '^    out:  ' out)" = 409700
 grep -qxF '    out:  t1 [10.0.200.0/24] > t2 [0.0.0.0/0] > t1 (loop)' out

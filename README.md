@@ -11,6 +11,7 @@ Building needs Stet, Go 1.23 or later and a C compiler. Keep the folder tmp/main
     tmp/main examples/kiambu.net                                # every range of every block
     tmp/main examples/kiambu.net --down nairobi,ruiru --faults  # one link down, and only what's wrong
     tmp/main examples/kiambu.net --each-link                    # then whom the loss of each link would hurt
+    tmp/main examples/kiambu.net --routes                       # with the route that each tower chose
 
 Part of the first report:
 
@@ -32,6 +33,20 @@ Part of the first report:
 It exits with 0 if every range is healthy and no line is flagged, 1 if not, 2 if the command line or the file can't be
 used, and 3 if the report couldn't be written, or 141 if its reader closed the pipe. The file `-` is standard input.
 A file with no customers, such as an empty one, can't be used.
+
+## Which route each tower chose
+With `--routes`, each tower that passes the traffic on is followed by the prefix of the route that it chose. Here
+`tmp/main examples/kiambu.net --routes` shows that ruiru fell back on its default route:
+
+      10.20.2.128 - 10.20.2.255: loops
+        out:  nairobi [10.20.0.0/16] > ruiru [0.0.0.0/0] > nairobi (loop)
+        back: thika [0.0.0.0/0] > ruiru [0.0.0.0/0] > nairobi (arrives)
+
+It works with `--down`, `--faults` and `--each-link`. With a link down, the brackets show the route that's chosen then. On a
+`back:` line that ends with an address, they're for that address.
+
+The brackets are true of every address in the range. So a faulty range is split where its addresses pass the same towers by
+different routes, and the line of counts has each piece as a range. No address's verdict changes, and nor does the exit code.
 
 ## Which links you can't afford to lose
 `--each-link` prints the usual report, and then takes each link down in turn. With `--down`, that link stays down
@@ -105,7 +120,8 @@ text spells, and for how an address is printed.
 
 **Tracing** (src/routing_rules.stet, claimed of `audit` in src/audit.stet)
 - At each tower of each path, the longest matching usable prefix decides the next hop.
-- The ranges cover each customer block exactly once, in order, and two ranges in a row never have the same outward path.
+- The ranges cover each customer block exactly once, in order, and two ranges in a row never have the same outward path,
+  unless `--routes` has split them.
 - Each range has the verdict that the table above gives it. So it's healthy when, and only when, the outward path reaches
   that customer and the reply to every listed address reaches the gateway, each at its own tower.
 - The return path that's kept for the `back:` line is the first that fails, in written order, or the first if all arrive.
@@ -127,16 +143,24 @@ text spells, and for how an address is printed.
 - Every link that's up is tried once, and the links are ranked by blocks hurt.
 - Each harmful link gets a section, with just the blocks that it hurts, once each and in file order.
 - Unless a block is marked as cut off, each of its hurt addresses is in exactly one range, and no other address is in any.
-  The ranges are in order, and two that touch never have the same outward path.
+  The ranges are in order, and two that touch never have the same outward path, unless `--routes` has split them.
 - Their paths and verdicts are the true ones with that link down. No path crosses it, or the link that `--down` names.
 - Exit code 0 means that there's no flag, and that every address of every block is healthy, and stays so whichever one link
   is lost.
+
+**`--routes`** (src/routing_rules.stet and src/outage_rules.stet, claimed in src/audit.stet, src/outages.stet and src/main.stet)
+- The paths of a faulty range are traced with one route for each tower that passes the traffic on. It's one of that tower's
+  own, leads to the next tower, and is the longest usable match with the links that are down there. That holds for every
+  address in the range on the way out, and for the reply's own address on the way back.
+- It splits only faulty ranges, and only where the prefix of one of those outward routes changes.
+- It changes no address's verdict, and never turns exit code 0 into 1, or 1 into 0.
 
 **Only tested**
 - That a well-formed line is accepted, and that a good file and a good `--down` get a report at all.
 - The Go code, and that an IPv4 address has 32 bits and an IPv6 one 128.
 - Reading the command line and opening the file.
 - That each faulty range has its `out:` and `back:` lines, and that they show the paths and the address that were traced.
+- That the brackets show the prefixes of the routes that were traced, each after its own tower.
 - The words of the headings, the flags and the messages, and the counts on the last line.
 - The order of the flags, and that none is given twice.
 - Which bad line is named if there are several, and which failures exit with 2 and which with 3.
@@ -146,10 +170,11 @@ text spells, and for how an address is printed.
 
 The main test, in src/model.tests, compares the whole output and the exit code with a plain model's. Its random networks
 lie all over the address space, and have default routes, short prefixes, gateways with up to three addresses, `--down` and
-`--faults`. Another does the same for `--each-link`, and adds networks that are mostly healthy and have backup routes.
+`--faults`. Another does the same for `--each-link`, and adds networks that are mostly healthy and have backup routes. Two
+more do it with `--routes`.
 
 test/large.sh runs 1,023 towers with 460,000 routes, which takes a few seconds and 220 MB. With `--each-link` it takes about
 5 seconds and 310 MB. That grows with the number of routes at each link's two towers, and with the length of the report,
-which is held in memory.
+which is held in memory. `--routes` adds little time, but makes the report longer.
 
 **Checked at run time:** that the addresses and prefix lengths that go to and from Go fit their family.

@@ -134,6 +134,16 @@ test "README.md's example of --each-link" with scenarios {
   })
 }
 
+test "README.md's example of --routes" with scenarios {
+  with_tool(() => {
+    expect run_command("kiambu.net --routes").stdout.contains("""
+        10.20.2.128 - 10.20.2.255: loops
+          out:  nairobi [10.20.0.0/16] > ruiru [0.0.0.0/0] > nairobi (loop)
+          back: thika [0.0.0.0/0] > ruiru [0.0.0.0/0] > nairobi (arrives)
+      """)
+  })
+}
+
 test "only one link that exists can be taken down" with scenarios {
   with_tool(() => {
     expect run_command("kiambu.net --down {each("thika", "thika,ruiru,kiambu")}")

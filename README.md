@@ -103,9 +103,9 @@ A `#` that begins a line or follows white space starts a comment, which may hold
 `Shop #4` is `Shop`. A line whose first `#` touches the word before it, as in `via mast#2`, is refused.
 
 ## What's proved, and what's tested
-The proofs run from the text of the file to the ranges and verdicts that are printed, with any link down or none. The paths
-are proved as they're traced, but printing them is only tested. The proofs take Go's word for which address and length a
-text spells, and for how an address is printed.
+The proofs run from the text of the file to the ranges and verdicts that are printed, with any link down or none. They also
+cover which paths, routes, blocks and links are found, but **printing those is only tested.** That includes which customer
+or link a heading names. The proofs trust Go to read and print each address correctly.
 
 **Reading the file** (src/file_rules.stet, claimed in src/statements.stet and src/parser.stet; src/addresses.stet)
 - A line is passed over only if it has no words before its comment. Any other is read as its words say, or stops the run.
@@ -116,19 +116,20 @@ text spells, and for how an address is printed.
 - A prefix holds exactly the addresses that begin with its first bits, as many as its length says. So of two that match an
   address, the longer lies inside the shorter.
 - Every prefix with stray host bits is flagged, and so is every route to a tower that there's no link to. No flag is false.
-- A line that can be read is refused only for a reason in NOTES.md, and a file with such a line is always refused.
+- A line that can be read stops the run when, and only when, NOTES.md says so, as when it names an unknown tower.
 
 **Tracing** (src/routing_rules.stet, claimed of `audit` in src/audit.stet)
 - At each tower of each path, the longest matching usable prefix decides the next hop.
 - The ranges cover each customer block exactly once, in order, and two ranges in a row never have the same outward path,
   unless `--routes` has split them.
-- Each range has the verdict that the table above gives it. So it's healthy when, and only when, the outward path reaches
-  that customer and the reply to every listed address reaches the gateway, each at its own tower.
-- The return path that's kept for the `back:` line is the first that fails, in written order, or the first if all arrive.
-- Every address in a range takes the outward path that's given for the range, and the rules allow it no other.
+- Each range has the verdict that the table above gives it. So it's healthy when, and only when, its traffic reaches that
+  customer, and replies reach every address that the gateway lists.
+- The path for the `back:` line is the one to the first listed address whose reply fails, or to the first if all arrive.
+- Every address in a range takes the range's outward path, and no other.
 - No path has a tower twice, apart from the hop that closes a loop.
 - No path crosses the link that's down, or a link that doesn't exist.
-- Tracing for the first report never runs forever. Neither it nor putting the lines together into a network ever panics.
+- Tracing always finishes. It never panics, and nor does building the network from the file's lines. For the extra tracing
+  that `--each-link` does, this is only tested.
 
 **The report** (src/report_rules.stet, claimed in src/report.stet and src/main.stet)
 - Every flag gets a line that starts with its line number.
@@ -149,10 +150,11 @@ text spells, and for how an address is printed.
   is lost.
 
 **`--routes`** (src/routing_rules.stet and src/outage_rules.stet, claimed in src/audit.stet, src/outages.stet and src/main.stet)
-- The paths of a faulty range are traced with one route for each tower that passes the traffic on. It's one of that tower's
-  own, leads to the next tower, and is the longest usable match with the links that are down there. That holds for every
-  address in the range on the way out, and for the reply's own address on the way back.
-- It splits only faulty ranges, and only where the prefix of one of those outward routes changes.
+- On a faulty range's paths, each tower that passes the traffic on gets one route for its brackets. That route is the tower's
+  own, and leads to the next tower.
+- It's the longest usable match, given the links that are down. That holds for every address in the range on the way out,
+  and for the address that's replied to on the way back.
+- `--routes` splits only faulty ranges, and only where the prefix of an outward route changes.
 - It changes no address's verdict, and never turns exit code 0 into 1, or 1 into 0.
 
 **Only tested**
@@ -161,12 +163,12 @@ text spells, and for how an address is printed.
 - Reading the command line and opening the file.
 - That each faulty range has its `out:` and `back:` lines, and that they show the paths and the address that were traced.
 - That the brackets show the prefixes of the routes that were traced, each after its own tower.
-- The words of the headings, the flags and the messages, and the counts on the last line.
+- The names and prefixes in headings, the words of flags and messages, and the counts on the last line.
 - The order of the flags, and that none is given twice.
 - Which bad line is named if there are several, and which failures exit with 2 and which with 3.
 - That splitting the lines and wording the report don't panic.
-- For `--each-link`: which hurt blocks are cut off, each link's name, the order of links that tie, the lines of counts and
-  which of them `--faults` leaves out, and that it ends without a panic.
+- For `--each-link`: which hurt blocks are cut off, the order of links that tie, the lines of counts, and which of those
+  `--faults` leaves out.
 
 The main test, in src/model.tests, compares the whole output and the exit code with a plain model's. Its random networks
 lie all over the address space, and have default routes, short prefixes, gateways with up to three addresses, `--down` and

@@ -345,6 +345,8 @@ test "each listed address in a customer's block is taken by the gateway" with sc
     """
 
   expected = """
+    line 5: 203.0.113.0/28 leads back into the network, but holds the outside address 203.0.113.9
+
     Ann: 203.0.113.0/28 at mast
       203.0.113.0 - 203.0.113.8: no way back
         out:  hub > mast (arrives)
@@ -361,7 +363,7 @@ test "each listed address in a customer's block is taken by the gateway" with sc
         out:  hub (no usable route)
         back: ridge > hub (arrives) for 198.51.100.1
 
-    2 blocks in 4 ranges: 0 healthy, 0 looping, 2 vanishing, 2 with no way back. 0 flags.
+    2 blocks in 4 ranges: 0 healthy, 0 looping, 2 vanishing, 2 with no way back. 1 flag.
 
     """
 
@@ -382,5 +384,71 @@ test "a gateway that mixes families or repeats an address gives no report" with 
     expect run_command("-", input: mixed) == refused("line 3: a gateway can't mix IPv4 and IPv6")
     expect run_command("-", input: repeated)
       == refused("line 2: a gateway can't list an address twice")
+  })
+}
+
+// A healthy file, with the line of this number replaced.
+fn with_line(number: Int, line: Str) -> Text {
+  var lines: List<Text> = [
+    "link hub mast",
+    "tower mast",
+    "  customer 10.0.0.0/24 Ann",
+    "  route 0.0.0.0/0 via hub",
+    "tower hub",
+    "  gateway 198.51.100.1 203.0.113.9",
+    "  route 10.0.0.0/24 via mast",
+  ]
+  lines[number - 1] = line
+  lines.join("\n") + "\n"
+}
+
+test "a gateway that sends outside traffic back in is flagged" with scenarios {
+  expected = """
+    line 7: 0.0.0.0/0 leads back into the network, but holds the outside address 203.0.113.9
+
+    Ann: 10.0.0.0/24 at mast
+      10.0.0.0 - 10.0.0.255: healthy
+
+    1 block in 1 range: 1 healthy, 0 looping, 0 vanishing, 0 with no way back. 1 flag.
+
+    """
+
+  with_tool(() => {
+    expect run_command("-", input: with_line(7, "  route 0.0.0.0/0 via mast"))
+      == CommandResult { exit_code: 1, stdout: expected }
+  })
+}
+
+test "that flag comes once and last, even if the link is missing or down" with scenarios {
+  input = """
+    link hub mast
+    link hub ridge
+    tower hub
+      route 2001:db8:1::/48 via mast
+      route 2001:DB8:F::1/48 via spur
+      route 2001:db8:e::7/128 via ridge
+      gateway 2001:db8::1 2001:db8:e::7 2001:db8:f::9 2001:db8:f::2
+    tower mast
+      customer 2001:db8:1::/48 Ben
+      route ::/0 via hub
+    tower ridge
+    tower spur
+    """
+
+  expected = """
+    line 5: 2001:DB8:F::1/48 has stray host bits, and is read as 2001:db8:f::/48
+    line 5: hub has no link to spur, so this route is never used
+    line 5: 2001:db8:f::/48 leads back into the network, but holds the outside address 2001:db8:f::9
+    line 6: 2001:db8:e::7/128 leads back into the network, but holds the outside address 2001:db8:e::7
+
+    The link between hub and ridge is down.
+
+    1 block in 1 range: 1 healthy, 0 looping, 0 vanishing, 0 with no way back. 4 flags.
+
+    """
+
+  with_tool(() => {
+    expect run_command("- --faults --down hub,ridge", input: input)
+      == CommandResult { exit_code: 1, stdout: expected }
   })
 }

@@ -1,7 +1,7 @@
 // What a file's statements mean, written out for claims. Nothing here runs, and none of it calls
 // the parser. An `at` is the index of a line, which is one less than its number.
 
-import ./addresses { Address, Family }
+import ./addresses { Address, Family, Prefix }
 import ./network { Link, Network, Route, Tower }
 import ./parser { Flag }
 import ./routing_rules { is_up }
@@ -214,6 +214,16 @@ pub spec fn is_bad(lines: [Statement], at: Int) -> Bool {
   }
 }
 
+// The addresses that this tower's gateway of this family lists after its own, if it has one.
+spec fn outside_addresses(network: Network, tower: Int, family: Family) -> [Address] {
+  gateway = network.gateways.get(family) else return []
+  if gateway.tower == tower { gateway.addresses[1..] } else { [] }
+}
+
+spec fn holds(prefix: Prefix, address: Address) -> Bool {
+  prefix.family == address.family and prefix.first <= address.position <= prefix.last
+}
+
 // The line that the flag names has that very slip.
 pub spec fn is_true_flag(network: Network, lines: [Statement], flag: Flag) -> Bool {
   at = flag.line - 1
@@ -227,6 +237,15 @@ pub spec fn is_true_flag(network: Network, lines: [Statement], flag: Flag) -> Bo
       and tower == tower_of(lines, at)
       and is_named(network.towers, neighbor, via)
       and not is_up(network, [], tower, neighbor)
+    :leads_back(prefix, named) => {
+      outside = outside_addresses(network, tower_of(lines, at), prefix.family)
+      lines[at] is :route(_, written, _)
+        and prefix == written.prefix
+        and holds(prefix, named)
+        and any nth in 0..outside.size {
+          outside[nth] == named and every earlier in 0..nth { not holds(prefix, outside[earlier]) }
+        }
+    }
   }
 }
 
@@ -237,6 +256,11 @@ pub spec fn is_flagged(network: Network, lines: [Statement], at: Int, flags: [Fl
         and written.has_host_bits {
           any flag in flags { flag.line == at + 1 and flag.slip is :host_bits(_, _) }
         })
+    and (if lines[at] is :route(_, written, _) {
+      outside = outside_addresses(network, tower_of(lines, at), written.prefix.family)
+      (every address in outside { not holds(written.prefix, address) })
+        or any flag in flags { flag.line == at + 1 and flag.slip is :leads_back(_, _) }
+    })
     and if lines[at] is :route(_, _, via) {
       (any link in network.links { links_to(network.towers, link, tower_of(lines, at), via) })
         or any flag in flags { flag.line == at + 1 and flag.slip is :no_link(_, _) }

@@ -81,7 +81,8 @@ fn random_world(seed: u64, region: Region) -> World {
     }
   }
 
-  // A tidy world gets no flag, so that its ranges alone decide the exit code.
+  // A tidy world has no stray host bits or missing links, so that its ranges often decide the exit
+  // code.
   is_tidy = rng.chance(0.3)
   ipv4 = random_area(edit rng, region, false, is_tidy)
   ipv6 = random_area(edit rng, region, true, is_tidy)
@@ -156,6 +157,13 @@ fn World.gateway_lines(self, is_ipv6: Bool) -> List<Int> {
     .filter(index => @lines[index].kind == :gateway and @lines[index].block.spot.is_ipv6 == is_ipv6)
 }
 
+// What the gateways at this tower list after their own addresses.
+fn World.outside_spots(self, tower: Int) -> List<Spot> {
+  (@gateway_lines(false)[1..] + @gateway_lines(true)[1..])
+    .filter(index => @lines[index].tower == tower)
+    .map(index => @lines[index].block.spot)
+}
+
 // Returns the file, and the flags that it should get.
 fn World.file(self) -> (Text, List<Text>) {
   var file = List<Text>(), flags = List<Text>()
@@ -181,6 +189,12 @@ fn World.file(self) -> (Text, List<Text>) {
 
       if line.kind is :route(via) and not @is_linked(tower, via) {
         flags.push("{at} t{tower} has no link to t{via}, so this route is never used")
+      }
+
+      if line.kind is :route(_)
+          and @outside_spots(tower).first_where(spot => block.has(spot)) is some(spot) {
+        slip = "leads back into the network, but holds the outside address {spot.text()}"
+        flags.push("{at} {block.masked()} {slip}")
       }
     }
   }
@@ -408,7 +422,8 @@ fn World.distances(self, from: Int) -> Map<Int, Int> {
   distances
 }
 
-// Leaves out what's flagged or faulty, so that the links that are tried decide the exit code.
+// Leaves out stray host bits, routes with no link and faulty blocks, so that the links that are
+// tried often decide the exit code.
 fn World.without_faults(self) -> World {
   var lines = List<Line>()
   for index, line in @lines {
@@ -447,6 +462,41 @@ fn wired_world(seed: u64, region: Region) -> World {
   )
   rng.shuffle(edit world.links)
   world
+}
+
+// A listed address counts as a route at its gateway's tower, but a real router has no such route.
+// So this asks where the tower's written routes alone would send each outside address.
+fn World.sends_outside_traffic_in(self) -> Bool {
+  routers = World { ..self, lines: @lines.filter(line => line.kind is :route(_)) }
+  for tower in 0..@towers {
+    if @outside_spots(tower).any(spot => routers.deciding_line(tower, spot) is not none) {
+      return true
+    }
+  }
+
+  false
+}
+
+test "a gateway that sends outside traffic back in never exits with 0" (seed: u64) with scenarios {
+  set_time_limit(120s)
+  scenarios.run(main.main, autostart: false, () => {
+    for region in Region.all {
+      world = wired_world(seed, region).without_faults()
+      if world.sends_outside_traffic_in() {
+        expect run_command(world.arguments(), input: world.file().0).exit_code != 0
+      }
+    }
+  })
+}
+
+test "in some networks, a route that leads back is all that's wrong" {
+  worlds = List.filled_by(300, seed => {
+    wired_world(u64(seed), Region.all[seed % Region.all.size]).without_faults()
+  })
+
+  reports = worlds.filter(world => world.sends_outside_traffic_in()).map(world => world.expected())
+  all_healthy = " 0 looping, 0 vanishing, 0 with no way back."
+  expect reports.count(report => report.stdout.contains(all_healthy)) >= 5
 }
 
 // The ranges of a block whose pieces had these fates at the start, and have these with a link lost.

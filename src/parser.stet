@@ -6,7 +6,10 @@ import ./network { Customer, Gateway, GatewayAddresses, Link, Network, Route, To
 import ./statements { Statement }
 
 // Something that's probably a mistake, but doesn't stop the network from being traced.
-pub type Slip = host_bits(text: Text, read_as: Prefix) | no_link(tower: TowerId, neighbor: TowerId)
+pub type Slip =
+  | host_bits(text: Text, read_as: Prefix)
+  | no_link(tower: TowerId, neighbor: TowerId)
+  | leads_back(prefix: Prefix, outside: Address)
 
 pub data Flag { line: Int, slip: Slip }
 

@@ -186,6 +186,11 @@ fn explain(network: Network, slip: Slip) -> Text {
       (from, to) = (network.towers[tower].name, network.towers[neighbor].name)
       "{from} has no link to {to}, so this route is never used"
     }
+    :leads_back(prefix, outside) => {
+      route = addresses.format_prefix(prefix)
+      address = addresses.format_address(outside.family, outside.position)
+      "{route} leads back into the network, but holds the outside address {address}"
+    }
   }
 }
 

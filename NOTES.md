@@ -24,6 +24,7 @@
     whichever one link is lost.
 15. A prefix in brackets is that of the route that the tower chose: one of its own, which leads to the next tower on the line.
 16. `--routes` never changes an address's verdict, or the exit code.
+17. Every route of a gateway's tower that holds one of its outside addresses is flagged, and no other route gets that flag.
 
 ## Other rules
 - Traffic starts at the gateway's tower. Replies go from the customer's tower to each address that the gateway lists.
@@ -36,6 +37,8 @@
   A gateway address in a customer's block is "taken by the gateway".
 - A faulty range has one `back:` line, for the first listed address whose reply fails, or the first if all arrive. The line
   ends with that address only if its gateway lists several.
+- A route that holds outside addresses gets that flag once, after its line's other flags. It names the first listed one that
+  the route holds, and gives the prefix as a heading would. A `customer` line never gets it.
 - A `gateway` line is refused if it mixes IPv4 and IPv6, or has the same address twice, however it's spelled.
 - Customer blocks may overlap. Each is reported whole, and the part that another `customer` line takes vanishes.
 - A range that fails both outward and back is named for its outward fault. Both paths are printed.

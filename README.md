@@ -91,10 +91,15 @@ There's one `gateway` for IPv4 customers, and one for IPv6. A `link` may be anyw
 bits is flagged, and so is a route to a tower that there's no link to. Each `customer` line counts as a customer of its own,
 even if another has the same name.
 
-A `gateway` lists its own address, and any outside ones that are reached through it. **List an outside address.** Only the
-addresses listed are checked, so without one, a tower that reaches the gateway and nothing beyond it has healthy customers.
-If there are several, a `back:` line shows the first whose reply fails, or the first if all arrive, as in
+A `gateway`'s first address is its own, and any others are outside ones that are reached through it. **List an outside
+address.** Only the addresses listed are checked, so without one, a tower that reaches the gateway and nothing beyond it has
+healthy customers. If there are several, a `back:` line shows the first whose reply fails, or the first if all arrive, as in
 `back: mast (no usable route) for 203.0.113.9`.
+
+Each `route` of a gateway's tower is flagged if its prefix holds one of that gateway's outside addresses, whatever other
+routes there are, and whether or not its link exists or is up. The flag changes no path or verdict.
+
+    line 7: 0.0.0.0/0 leads back into the network, but holds the outside address 203.0.113.9
 
 A second route for the same prefix is a backup. **Shared traffic isn't traced:** if your routers spread traffic over equal
 routes, a fault behind the second isn't reported until the first one's link is down.
@@ -116,6 +121,8 @@ or link a heading names. The proofs trust Go to read and print each address corr
 - A prefix holds exactly the addresses that begin with its first bits, as many as its length says. So of two that match an
   address, the longer lies inside the shorter.
 - Every prefix with stray host bits is flagged, and so is every route to a tower that there's no link to. No flag is false.
+- Every route of a gateway's tower that holds one of its outside addresses is flagged, with the first listed one that it
+  holds, and no other line gets that flag.
 - A line that can be read stops the run when, and only when, NOTES.md says so, as when it names an unknown tower.
 
 **Tracing** (src/routing_rules.stet, claimed of `audit` in src/audit.stet)

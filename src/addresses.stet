@@ -142,6 +142,10 @@ pub fn Address.alone(self) -> Prefix {
   @masked(u8(@family.width))
 }
 
+pub fn Prefix.has(self, address: Address) -> Bool {
+  address.family == @family and @first <= address.position <= @last
+}
+
 // A prefix holds just the addresses that begin with the same `length` bits as its first.
 pub proof fn holds_by_leading_bits(prefix: Prefix, position: Position) {
   spec host_bits = prefix.family.width - prefix.length

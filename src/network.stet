@@ -24,7 +24,7 @@ pub fn Link.reversed(self) -> Link { Link { one_end: @other_end, other_end: @one
 
 pub data Customer { name: Text, block: Prefix, tower: TowerId }
 
-// A gateway's own address and the outside ones that are reached through it, in the order written.
+// A gateway's own address, and then the outside ones that it reaches, in the order written.
 pub type GatewayAddresses = List<Address> where it.size > 0
 
 // Where outward traffic starts, and the addresses that replies are sent to.

@@ -256,7 +256,19 @@ fn find_flags(network: Network, tower_ids: Map<Text, TowerId>, lines: [Statement
         flags.push(Flag { line: index + 1, slip: :no_link(tower, neighbor) })
       }
     }
+
+    if line is :route(_, written, _)
+        and first_outside_address(network, tower, written.prefix) is some(outside) {
+      flags.push(Flag { line: index + 1, slip: :leads_back(written.prefix, outside) })
+    }
   }
 
   flags
+}
+
+// The first address in the prefix that a gateway at this tower lists after its own.
+fn first_outside_address(network: Network, tower: Int, prefix: Prefix) -> Address? {
+  gateway = try network.gateways.get(prefix.family)
+  if gateway.tower != tower { return none }
+  gateway.addresses[1..].first_where(address => prefix.has(address))
 }

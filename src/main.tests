@@ -452,3 +452,49 @@ test "that flag comes once and last, even if the link is missing or down" with s
       == CommandResult { exit_code: 1, stdout: expected }
   })
 }
+
+test "a customer's second block isn't taken for part of its name" with scenarios {
+  with_tool(() => {
+    expect run_command("-", input: with_line(3, "  customer 10.0.0.0/24 10.0.1.0/24 Ann"))
+      == refused("line 3: 10.0.1.0/24 is a second block, and each block needs its own line")
+    expect run_command("-", input: with_line(3, "  customer 10.0.0.0/24 Ann and 2001:db8:1::5/48"))
+      == refused("line 3: 2001:db8:1::5/48 is a second block, and each block needs its own line")
+  })
+}
+
+test "names with a slash or an address are good, and so are a gateway's other routes"
+    with scenarios {
+  input = """
+    link hub mast
+    link hub six
+    tower hub
+      gateway 198.51.100.1 203.0.113.9
+      route 198.51.100.0/24 via mast
+      route 2001:db8:1::/48 via mast
+      route ::/0 via six
+    tower six
+      gateway 2001:db8::1 2001:db8:f::9
+      route 2001:db8:1::/48 via hub
+      route 0.0.0.0/0 via hub
+    tower mast
+      customer 198.51.100.128/25 Shop 24/7 c/o Ann # was 10.0.1.0/24
+      customer 2001:db8:1::/48 Camera 10.0.1.9
+      route 0.0.0.0/0 via hub
+      route ::/0 via hub
+    """
+
+  expected = """
+    Shop 24/7 c/o Ann: 198.51.100.128/25 at mast
+      198.51.100.128 - 198.51.100.255: healthy
+
+    Camera 10.0.1.9: 2001:db8:1::/48 at mast
+      2001:db8:1:: - 2001:db8:1:ffff:ffff:ffff:ffff:ffff: healthy
+
+    2 blocks in 2 ranges: 2 healthy, 0 looping, 0 vanishing, 0 with no way back. 0 flags.
+
+    """
+
+  with_tool(() => {
+    expect run_command("-", input: input) == CommandResult { exit_code: 0, stdout: expected }
+  })
+}

@@ -55,6 +55,11 @@ pub spec fn Written.was_read_from(self, text: [u8]) -> Bool {
   any Netip.parse_prefix(asked) returned slashed { asked == text and @is_spelled(slashed) }
 }
 
+// Every prefix has a slash, and Go was asked about any text that has one.
+pub spec fn is_no_prefix(text: [u8]) -> Bool {
+  not text.has('/') or any Netip.parse_prefix(asked) failed _ { asked == text }
+}
+
 pub fn parse_address(text: Str) -> Address? {
   claim if result is some(address) { address.was_read_from(text) }
 

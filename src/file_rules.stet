@@ -29,6 +29,7 @@ pub spec fn says(line: Str, statement: Statement) -> Bool {
         and words[..2] == ["customer", text]
         and written.was_read_from(text)
         and name == words[2..].join(" ")
+        and every word in words[2..] { addresses.is_no_prefix(word) }
       :gateway(listed) => words.size == listed.size + 1
         and words[0] == "gateway"
         and every i, address in listed { address.was_read_from(words[i + 1]) }

@@ -1,3 +1,4 @@
+import addr
 import unicode
 
 const sample = """
@@ -182,5 +183,40 @@ test "a gateway lists different addresses of one family, on one line" {
 
   for repeated in ["1.2.3.4 1.2.3.5 1.2.3.5", "2001:db8::1 2001:db8::2 2001:DB8:0::1"] {
     expect refusal("tower a;gateway {repeated}") == "2: a gateway can't list an address twice"
+  }
+}
+
+// The words of a name: prefixes of both families, with and without stray host bits, and near
+// misses.
+type Word =
+  | plain
+  | fraction(u8, u8)
+  | bare(addr.Addr)
+  | slashed(addr.Addr, length: u8)
+  | masked(addr.Addr, length: u8)
+
+fn spell(word: Word) -> Text {
+  match word {
+    :plain => "Ann"
+    :fraction(above, below) => "{above}/{below}"
+    :bare(spot) => "{spot}"
+    :slashed(spot, length) => "{spot}/{length}"
+    :masked(spot, length) => "{addr.parse_net_masked("{spot}/{length}")?.first else spot}/{length}"
+  }
+}
+
+// This asks std's parser, and not Go's.
+fn is_prefix(word: Str) -> Bool { word.has('/') and addr.parse_net_masked(word) is not none }
+
+test "a customer is refused just when a word of its name is a prefix" (
+  first: Word,
+  others: List<Word>,
+  comment: Word,
+) {
+  words = ([first] + others).map(word => spell(word))
+  text = "tower a;gateway ::1;customer ::/0 {words.join(each(" ", "\t"))} # {spell(comment)}"
+  expect refusal(text) == match words.first_where(word => is_prefix(word)) {
+    some(word) => "3: {word} is a second block, and each block needs its own line"
+    none => "accepted"
   }
 }

@@ -25,6 +25,7 @@
 15. A prefix in brackets is that of the route that the tower chose: one of its own, which leads to the next tower on the line.
 16. `--routes` never changes an address's verdict, or the exit code.
 17. Every route of a gateway's tower that holds one of its outside addresses is flagged, and no other route gets that flag.
+18. In a file that's accepted, no word of a customer's name is a prefix.
 
 ## Other rules
 - Traffic starts at the gateway's tower. Replies go from the customer's tower to each address that the gateway lists.

@@ -91,6 +91,11 @@ There's one `gateway` for IPv4 customers, and one for IPv6. A `link` may be anyw
 bits is flagged, and so is a route to a tower that there's no link to. Each `customer` line counts as a customer of its own,
 even if another has the same name.
 
+**Each block needs its own `customer` line.** A line is refused if any word of its name would be read as a prefix, of either
+family, with or without stray host bits. Anything else after the block is taken as the name. So `Shop 24/7` and
+`Camera 10.0.1.9` are good names, but a mistyped second block, such as `10.0.1.0/33` or `10.0.1.0/24,`, isn't noticed or traced.
+A comment may hold a prefix.
+
 A `gateway`'s first address is its own, and any others are outside ones that are reached through it. **List an outside
 address.** Only the addresses listed are checked, so without one, a tower that reaches the gateway and nothing beyond it has
 healthy customers. If there are several, a `back:` line shows the first whose reply fails, or the first if all arrive, as in
@@ -116,6 +121,7 @@ or link a heading names. The proofs trust Go to read and print each address corr
 - A line is passed over only if it has no words before its comment. Any other is read as its words say, or stops the run.
   No line is hidden in a comment or a name by an unusual line break.
 - No word of a file that's accepted is cut short by a `#`.
+- No word of an accepted customer's name is a prefix: each has no slash, or Go refused it as one.
 - Every tower, link, route, customer and gateway address in the file is in the network that's traced, and nothing else is.
   Each tower has its routes in the order written.
 - A prefix holds exactly the addresses that begin with its first bits, as many as its length says. So of two that match an

@@ -69,7 +69,10 @@ pub fn parse_address(text: Str) -> Address? {
 
 pub fn parse_prefix(text: Str) -> Written? {
   claim if result is some(written) { written.was_read_from(text) }
+  claim if result is none { is_no_prefix(text) }
 
+  // This spares a call to Go for most words of a customer's name.
+  if not text.has('/') { return none }
   slashed = Netip.parse_prefix(text) catch glue.LibraryError(_) { return none }
   written_of(slashed)
 }

@@ -110,7 +110,7 @@ fn ends_a_line(char: Char) -> Bool {
 
 fn expect_nothing_hidden_by(char: Char) {
   for start in ["# towers", "customer ::/0 Ann"] {
-    text = "tower a\ngateway ::1\n{start}{char}route ::1/64 via a"
+    text = "tower a\ngateway ::1\n{start}{char}tower b"
     if char == '#' and not start.has('#') {
       expect refusal(text) == "3: a # needs a space before it"
       continue
@@ -121,8 +121,8 @@ fn expect_nothing_hidden_by(char: Char) {
       continue
     }
 
-    has_route = parsed.network.towers[0].routes.any(route => route.target is :neighbor(_))
-    expect has_route == ends_a_line(char)
+    has_second_tower = parsed.network.towers.size == 2
+    expect has_second_tower == ends_a_line(char)
   }
 }
 

@@ -41,11 +41,27 @@ fn read_line(line: Str) -> Statement {
     }
     ["customer", text, _, ..] => {
       written = addresses.parse_prefix(text) else return not_a_prefix(text)
+      if first_prefix(words[2..]) is some(word) {
+        return :unreadable("{word} is a second block, and each block needs its own line")
+      }
+
       :customer(text, written, words[2..].join(" "))
     }
     ["gateway", _, ..] => read_gateway(words[1..])
     [keyword, ..] => :unreadable("expected {form_of(keyword)}")
   }
+}
+
+fn first_prefix(words: [Str]) -> Str? {
+  claim if result is none {
+    every word in words { addresses.is_no_prefix(word) }
+  }
+
+  for word in words {
+    if addresses.parse_prefix(word) is not none { return word }
+  }
+
+  none
 }
 
 fn read_gateway(texts: [Str]) -> Statement {

@@ -498,3 +498,24 @@ test "names with a slash or an address are good, and so are a gateway's other ro
     expect run_command("-", input: input) == CommandResult { exit_code: 0, stdout: expected }
   })
 }
+
+test "a mistyped tower line is blamed, and not the good line that names the tower" with scenarios {
+  (line, fault) = each(
+    ("Tower hub", "expected tower, link, route, customer or gateway"),
+    ("tower hub town", "expected tower NAME"),
+    ("tower hub,", "a tower's name can't have a comma"),
+    ("tower mast", "there's already a tower named mast"),
+  )
+
+  with_tool(() => {
+    expect run_command("-", input: with_line(5, line)) == refused("line 5: {fault}")
+  })
+}
+
+test "if no line has a fault of its own, the first to name an unknown tower is blamed"
+    with scenarios {
+  with_tool(() => {
+    expect run_command(each("-", "- --down a,b"), input: with_line(5, "tower hubb"))
+      == refused("line 1: there's no tower named hub")
+  })
+}

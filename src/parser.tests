@@ -74,7 +74,7 @@ test refusal {
   "tower a;route ::/0 a"                    => "2: expected route PREFIX via TOWER"
   "tower a;customer ::/0"                   => "2: expected customer PREFIX NAME"
   "tower a;gateway"                         => "2: expected gateway ADDRESS"
-  "link a b;towr b"                         => "1: there's no tower named a"
+  "link a b;towr b"                         => "2: expected tower, link, route, customer or gateway"
   "towr b;link a b"                         => "1: expected tower, link, route, customer or gateway"
   "tower a,b"                               => "1: a tower's name can't have a comma"
   "tower a;tower a"                         => "2: there's already a tower named a"

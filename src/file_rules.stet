@@ -19,7 +19,7 @@ spec fn is_one_line(text: Str) -> Bool {
 pub spec fn says(line: Str, statement: Statement) -> Bool {
   words = line.cut('#').0.word_list()
   statement is :unreadable(_)
-    or (is_one_line(line.trim()) and match statement {
+    or (is_one_line(line.trim()) and not has_touching_hash(line) and match statement {
       :blank => words.size == 0
       :tower(name) => words == ["tower", name]
       :link(a, b) => words == ["link", a, b]
@@ -198,20 +198,49 @@ pub spec fn can_share_a_gateway(listed: [Address]) -> Bool {
     and listed.all_distinct(address => address.position)
 }
 
-// The reasons that NOTES.md gives to refuse a file.
-pub spec fn is_bad(lines: [Statement], at: Int) -> Bool {
+// The line would be refused whatever came after it.
+pub spec fn has_own_fault(lines: [Statement], at: Int) -> Bool {
   0 <= at < lines.size and match lines[at] {
     :blank => false
     :tower(name) => name.has(',') or has_tower_line(lines, at, name)
-    :link(a, b) =>
-      a == b or not has_tower_line(lines, lines.size, a) or not has_tower_line(lines, lines.size, b)
-    :route(_, _, via) => tower_of(lines, at) < 0 or not has_tower_line(lines, lines.size, via)
-    :customer(_, written, _) =>
-      tower_of(lines, at) < 0 or not has_gateway_line(lines, lines.size, written.prefix.family)
+    :link(a, b) => a == b
+    :route(_, _, _) | :customer(_, _, _) => tower_of(lines, at) < 0
     :gateway(listed) => tower_of(lines, at) < 0
       or not can_share_a_gateway(listed)
       or has_gateway_line(lines, at, listed[0].family)
     :unreadable(_) => true
+  }
+}
+
+pub spec fn names_unknown_tower(lines: [Statement], at: Int) -> Bool {
+  0 <= at < lines.size and match lines[at] {
+    :link(a, b) =>
+      not has_tower_line(lines, lines.size, a) or not has_tower_line(lines, lines.size, b)
+    :route(_, _, via) => not has_tower_line(lines, lines.size, via)
+    else => false
+  }
+}
+
+spec fn lacks_gateway(lines: [Statement], at: Int) -> Bool {
+  0 <= at < lines.size
+    and lines[at] is :customer(_, written, _)
+    and not has_gateway_line(lines, lines.size, written.prefix.family)
+}
+
+// The reasons that NOTES.md gives to refuse a file.
+pub spec fn is_bad(lines: [Statement], at: Int) -> Bool {
+  has_own_fault(lines, at) or names_unknown_tower(lines, at) or lacks_gateway(lines, at)
+}
+
+// Those reasons rank in that order, and this is the first line with the highest that the file has.
+pub spec fn is_to_blame(lines: [Statement], at: Int) -> Bool {
+  if any other in 0..lines.size { has_own_fault(lines, other) } {
+    has_own_fault(lines, at) and every above in 0..at { not has_own_fault(lines, above) }
+  } else if any other in 0..lines.size { names_unknown_tower(lines, other) } {
+    names_unknown_tower(lines, at)
+      and every above in 0..at { not names_unknown_tower(lines, above) }
+  } else {
+    lacks_gateway(lines, at) and every above in 0..at { not lacks_gateway(lines, above) }
   }
 }
 

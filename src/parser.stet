@@ -34,8 +34,7 @@ pub fn parse(text: Str) -> Parsed {
 
   claim if fails BadLine { line, .. } {
     any statements.read(_) returned lines {
-      rules.are_statements_of(text, lines)
-        and (rules.is_bad(lines, line - 1) or rules.is_cut_line(text, line - 1))
+      rules.are_statements_of(text, lines) and rules.is_to_blame(lines, line - 1)
     }
   }
 
@@ -61,12 +60,12 @@ fn assemble(lines: [Statement]) -> Parsed {
     rules.are_flags_of(result.network, lines, lines.size, result.flags)
   }
 
-  // A file is refused when, and only when, it has a bad line, and the failure names one.
+  // A file is refused when, and only when, it has a bad line, and the failure names the right one.
   claim if succeeds {
     every at in 0..lines.size { not rules.is_bad(lines, at) }
   }
 
-  claim if fails BadLine { line, .. } { rules.is_bad(lines, line - 1) }
+  claim if fails BadLine { line, .. } { rules.is_to_blame(lines, line - 1) }
 
   var parser = Parser.new(lines)
   for index in 0..lines.size {

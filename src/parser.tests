@@ -220,3 +220,68 @@ test "a customer is refused just when a word of its name is a prefix" (
     none => "accepted"
   }
 }
+
+const any_line: List<Text> = [
+  "",
+  "tower a",
+  "tower b",
+  "Tower b",
+  "tower b,",
+  "tower b#2",
+  "link a b",
+  "link b b",
+  "route ::/0 via b",
+  "customer ::/0 Ann",
+  "customer ::/0 ::/1",
+  "gateway ::1",
+  "gateway ::1 ::1",
+]
+
+// What's wrong with one of those lines, whatever comes after it.
+fn fault_below(above: [Text], line: Str) -> Str? {
+  is_in_tower = above.has("tower a") or above.has("tower b")
+  match line {
+    "Tower b" => "expected tower, link, route, customer or gateway"
+    "tower b," => "a tower's name can't have a comma"
+    "tower b#2" => "a # needs a space before it"
+    "link b b" => "b can't be linked to itself"
+    "customer ::/0 ::/1" => "::/1 is a second block, and each block needs its own line"
+    "tower a" if above.has(line) => "there's already a tower named a"
+    "tower b" if above.has(line) => "there's already a tower named b"
+    "" | "tower a" | "tower b" | "link a b" => none
+    _ if not is_in_tower => "this has to come after a tower line"
+    "gateway ::1 ::1" => "a gateway can't list an address twice"
+    "gateway ::1" if above.has(line) => "there's already an IPv6 gateway"
+    else => none
+  }
+}
+
+fn expected_refusal(lines: [Text]) -> Text {
+  for at, line in lines {
+    if fault_below(lines[..at], line) is some(fault) { return "{at + 1}: {fault}" }
+  }
+
+  for at, line in lines {
+    for word in line.words() {
+      if word is "a" | "b" and not lines.has("tower {word}") {
+        return "{at + 1}: there's no tower named {word}"
+      }
+    }
+  }
+
+  if lines.find("customer ::/0 Ann") is some(at) and not lines.has("gateway ::1") {
+    return "{at + 1}: there's no IPv6 gateway to trace this block from"
+  }
+
+  "accepted"
+}
+
+test "every file of four such lines is blamed on the right one, for the right reason" {
+  set_time_limit(120s)
+  count = any_line.size
+  for number in 0..count.pow(4) {
+    lines = List.filled_by(4, at => any_line[number / count.pow(at) % count])
+    text = lines.join(";")
+    expect (text, refusal(text)) == (text, expected_refusal(lines))
+  }
+}

@@ -26,6 +26,7 @@
 16. `--routes` never changes an address's verdict, or the exit code.
 17. Every route of a gateway's tower that holds one of its outside addresses is flagged, and no other route gets that flag.
 18. In a file that's accepted, no word of a customer's name is a prefix.
+19. A line is blamed for an unknown tower only if no line has a fault of its own.
 
 ## Other rules
 - Traffic starts at the gateway's tower. Replies go from the customer's tower to each address that the gateway lists.
@@ -49,11 +50,13 @@
   that's chosen with the links that are down there, and on a `back:` line, the route for that line's address.
 - A path has no hop limit, so a long one that arrives is healthy.
 - An IPv4-mapped prefix, such as `::ffff:10.0.0.0/120`, is IPv6, and never matches IPv4 traffic.
-- The first line that can't be read stops the run, with no report. So does a tower that's unknown or declared twice, a
-  second gateway for a family, or a customer whose family has none.
+- A file with a bad line gets no report. The message names the first line with a fault of its own: one that can't be read,
+  declares a tower again, gives a family a second gateway, or is refused by another rule here. If there's none, it names the
+  first line that mentions an unknown tower, and failing that, the first customer whose family has no gateway.
 - A file with no `customer` line is refused, even if it has flags. A bad line or a bad `--down` is named before the
   lack of customers.
-- A link from a tower to itself is refused, and so is a route, a customer or a gateway above the first `tower` line.
+- A link from a tower to itself is refused, and so is a route, a customer or a gateway above the first `tower` line. Those
+  are faults of the line's own, even if it also names an unknown tower.
 - A line ends with LF or CR LF. One with any other line break in it is refused, even in a comment, since that could hide a
   route. Those are CR, form feed, vertical tab, U+0085, U+2028 and U+2029. The first two may begin or end a line.
 - A line is refused if its first `#` comes directly after anything but the ASCII white space that separates words. So a

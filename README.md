@@ -112,6 +112,9 @@ routes, a fault behind the second isn't reported until the first one's link is d
 A `#` that begins a line or follows white space starts a comment, which may hold any further `#`. So a customer written as
 `Shop #4` is `Shop`. A line whose first `#` touches the word before it, as in `via mast#2`, is refused.
 
+If a file is refused, the message names the first line that has a fault of its own, such as `Tower hub` or a second
+`tower mast`. Only if there's none does it name the first line that mentions an unknown tower.
+
 ## What's proved, and what's tested
 The proofs run from the text of the file to the ranges and verdicts that are printed, with any link down or none. They also
 cover which paths, routes, blocks and links are found, but **printing those is only tested.** That includes which customer
@@ -130,6 +133,8 @@ or link a heading names. The proofs trust Go to read and print each address corr
 - Every route of a gateway's tower that holds one of its outside addresses is flagged, with the first listed one that it
   holds, and no other line gets that flag.
 - A line that can be read stops the run when, and only when, NOTES.md says so, as when it names an unknown tower.
+- The line that's blamed is the first with a fault of its own. Only if there's none is it the first that names an unknown
+  tower, and failing that, the first customer with no gateway.
 
 **Tracing** (src/routing_rules.stet, claimed of `audit` in src/audit.stet)
 - At each tower of each path, the longest matching usable prefix decides the next hop.
@@ -178,7 +183,7 @@ or link a heading names. The proofs trust Go to read and print each address corr
 - That the brackets show the prefixes of the routes that were traced, each after its own tower.
 - The names and prefixes in headings, the words of flags and messages, and the counts on the last line.
 - The order of the flags, and that none is given twice.
-- Which bad line is named if there are several, and which failures exit with 2 and which with 3.
+- That the message gives the blamed line's number and what's wrong with it, and which failures exit with 2 and which with 3.
 - That splitting the lines and wording the report don't panic.
 - For `--each-link`: which hurt blocks are cut off, the order of links that tie, the lines of counts, and which of those
   `--faults` leaves out.

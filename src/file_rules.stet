@@ -19,22 +19,25 @@ spec fn is_one_line(text: Str) -> Bool {
 pub spec fn says(line: Str, statement: Statement) -> Bool {
   words = line.cut('#').0.word_list()
   statement is :unreadable(_)
-    or (is_one_line(line.trim()) and not has_touching_hash(line) and match statement {
-      :blank => words.size == 0
-      :tower(name) => words == ["tower", name]
-      :link(a, b) => words == ["link", a, b]
-      :route(text, written, via) =>
-        words == ["route", text, "via", via] and written.was_read_from(text)
-      :customer(text, written, name) => words.size > 2
-        and words[..2] == ["customer", text]
-        and written.was_read_from(text)
-        and name == words[2..].join(" ")
-        and every word in words[2..] { addresses.is_no_prefix(word) }
-      :gateway(listed) => words.size == listed.size + 1
-        and words[0] == "gateway"
-        and every i, address in listed { address.was_read_from(words[i + 1]) }
-      :unreadable(_) => true
-    })
+    or (is_one_line(line.trim())
+      and not has_touching_hash(line)
+      and has_whole_words(line)
+      and match statement {
+        :blank => words.size == 0
+        :tower(name) => words == ["tower", name]
+        :link(a, b) => words == ["link", a, b]
+        :route(text, written, via) =>
+          words == ["route", text, "via", via] and written.was_read_from(text)
+        :customer(text, written, name) => words.size > 2
+          and words[..2] == ["customer", text]
+          and written.was_read_from(text)
+          and name == words[2..].join(" ")
+          and every word in words[2..] { addresses.is_no_prefix(word) }
+        :gateway(listed) => words.size == listed.size + 1
+          and words[0] == "gateway"
+          and every i, address in listed { address.was_read_from(words[i + 1]) }
+        :unreadable(_) => true
+      })
 }
 
 // The words that are read are the line's own first words, each of them whole.
@@ -46,10 +49,6 @@ pub spec fn has_whole_words(line: Str) -> Bool {
 pub spec fn has_touching_hash(line: Str) -> Bool {
   (before, comment) = line.cut('#')
   comment is not none and before.bytes.last() is some(byte) and not byte.is_space()
-}
-
-pub spec fn is_cut_line(text: Str, at: Int) -> Bool {
-  text.lines().get(at) is some(line) and has_touching_hash(line)
 }
 
 // The first word ends before the cut, so it's whole, and the same goes for the rest of the line.

@@ -1,6 +1,6 @@
 // Puts a file's statements together into a network, and flags its slips.
 
-import ./addresses { Address, Position, Prefix }
+import ./addresses { Address, Family, Position, Prefix }
 import ./file_rules as rules
 import ./network { Customer, Gateway, GatewayAddresses, Link, Network, Route, Tower, TowerId }
 import ./statements { Statement }
@@ -38,18 +38,8 @@ pub fn parse(text: Str) -> Parsed {
     }
   }
 
-  // A line with a cut word is still assembled, or `tower b#2` would be blamed on an earlier line
-  // that names b.
-  cut_line = statements.first_cut_line(text)
-  parsed = assemble(statements.read(text)) catch bad {
-    fail if cut_line is some(line) and line <= bad.line { cut_word(line) } else { bad }
-  }
-
-  if cut_line is some(line) { fail cut_word(line) }
-  parsed
+  assemble(statements.read(text))
 }
-
-fn cut_word(line: Int) -> BadLine { BadLine { line, message: "a # needs a space before it" } }
 
 // This calls no Go, so that a claim can say exactly what it makes of the lines.
 fn assemble(lines: [Statement]) -> Parsed {
@@ -67,12 +57,13 @@ fn assemble(lines: [Statement]) -> Parsed {
 
   claim if fails BadLine { line, .. } { rules.is_to_blame(lines, line - 1) }
 
+  // This comes first, or a mistyped tower line would be blamed on a line that names the tower.
+  check_own_faults(lines)
+
   var parser = Parser.new(lines)
   for index in 0..lines.size {
     invariant has_read(parser, lines, index)
-    invariant every at in 0..index {
-      lines[at] is :customer(_, _, _) or not rules.is_bad(lines, at)
-    }
+    invariant every at in 0..index { not rules.names_unknown_tower(lines, at) }
 
     parser.add(lines, index)
   }
@@ -83,6 +74,76 @@ fn assemble(lines: [Statement]) -> Parsed {
   Parsed { network: take parser.network, flags }
 }
 
+fn check_own_faults(lines: [Statement]) {
+  claim if succeeds {
+    every at in 0..lines.size { not rules.has_own_fault(lines, at) }
+  }
+
+  claim if fails BadLine { line, .. } { rules.is_to_blame(lines, line - 1) }
+
+  var towers = Set<Text>(), gateways = Set<Family>()
+  for index, line in lines {
+    invariant are_declared(towers, gateways, lines, index)
+    invariant every at in 0..index { not rules.has_own_fault(lines, at) }
+
+    if own_fault(line, towers, gateways) is some(message) {
+      fail BadLine { line: index + 1, message }
+    }
+
+    if line is :tower(name) { towers.add(name) }
+    if line is :gateway(listed) { gateways.add(listed[0].family) }
+  }
+}
+
+// These are the towers and the gateways of the first `count` lines.
+spec fn are_declared(
+  towers: Set<Text>,
+  gateways: Set<Family>,
+  lines: [Statement],
+  count: Int,
+) -> Bool {
+  towers.is_empty() == (rules.towers_before(lines, count) == 0)
+    and (every name: Text { towers.has(name) == rules.has_tower_line(lines, count, name) })
+    and every family: Family {
+      gateways.has(family) == rules.has_gateway_line(lines, count, family)
+    }
+}
+
+// What's wrong with a line that comes below these towers and gateways.
+fn own_fault(line: Statement, towers: Set<Text>, gateways: Set<Family>) -> Text? {
+  match line {
+    :unreadable(why) => why
+
+    // The command line names a link as A,B.
+    :tower(name) if name.has(',') => "a tower's name can't have a comma"
+    :tower(name) if towers.has(name) => "there's already a tower named {name}"
+    :link(a, b) if a == b => "{a} can't be linked to itself"
+    :route(_, _, _) | :customer(_, _, _) | :gateway(_) if towers.is_empty() =>
+      "this has to come after a tower line"
+    :gateway(listed) if clash_among(listed) is some(clash) => clash
+    :gateway(listed) if gateways.has(listed[0].family) =>
+      "there's already an {listed[0].family.title} gateway"
+    else => none
+  }
+}
+
+fn clash_among(listed: GatewayAddresses) -> Text? {
+  claim (result is none) == rules.can_share_a_gateway(listed)
+
+  var seen = Set<Position>()
+  for index, address in listed {
+    invariant every position in seen {
+      any i in 0..index { listed[i].position == position }
+    }
+
+    if address.family != listed[0].family { return "a gateway can't mix IPv4 and IPv6" }
+    if seen.has(address.position) { return "a gateway can't list an address twice" }
+    seen.add(address.position)
+  }
+
+  none
+}
+
 type Parser {
   network: Network,
   tower_ids: Map<Text, TowerId>,
@@ -90,7 +151,7 @@ type Parser {
   towers_started: Size = 0,
 }
 
-// Each name that has a tower line stands for the first tower with that name.
+// Each name that has a tower line stands for a tower with that name.
 spec fn has_towers(
   towers: [Tower],
   ids: Map<Text, TowerId>,
@@ -104,10 +165,7 @@ spec fn has_towers(
     })
     and every at in 0..count {
       if lines[at] is :tower(name) {
-        rules.is_named(towers, rules.towers_before(lines, at), name)
-          and ids.get(name) is some(id)
-          and id <= rules.towers_before(lines, at)
-          and (id < rules.towers_before(lines, at)) == rules.has_tower_line(lines, at, name)
+        rules.is_named(towers, rules.towers_before(lines, at), name) and ids.has(name)
       }
     }
 }
@@ -133,7 +191,7 @@ fn Parser.new(lines: [Statement]) -> Parser {
     invariant has_towers(towers, tower_ids, lines, index)
 
     :tower(name) = line else continue
-    if not tower_ids.has(name) { tower_ids[name] = towers.size }
+    tower_ids[name] = towers.size
     towers.push(Tower { name })
   }
 
@@ -142,38 +200,25 @@ fn Parser.new(lines: [Statement]) -> Parser {
 
 fn Parser.add(edit self, lines: [Statement], index: Size) {
   proved require index < lines.size, has_read(self, lines, index)
+  proved require not rules.has_own_fault(lines, index)
   claim if succeeds { has_read(self, lines, index + 1) }
-  claim if succeeds {
-    lines[index] is :customer(_, _, _) or not rules.is_bad(lines, index)
-  }
-
-  claim if fails BadLine { line, .. } { line == index + 1 and rules.is_bad(lines, index) }
+  claim fails == rules.names_unknown_tower(lines, index)
+  claim if fails BadLine { line, .. } { line == index + 1 }
 
   @line = index + 1
   match lines[index] {
     :blank => {}
-    :tower(name) => @start_tower(name)
+    :tower(_) => @towers_started += 1
     :link(a, b) => @add_link(a, b)
     :route(_, written, via) => @add_route(written.prefix, via)
     :customer(_, written, name) => @add_customer(written.prefix, name)
     :gateway(listed) => @add_gateway(listed)
-    :unreadable(why) => fail @bad_line(why)
+    :unreadable(_) => panic("the file was already refused")
   }
 }
 
-fn Parser.start_tower(edit self, name: Str) {
-  // The command line names a link as A,B.
-  if name.has(',') { fail @bad_line("a tower's name can't have a comma") }
-
-  // A name stands for the first tower that has it.
-  if @find_tower(name) != @towers_started { fail @bad_line("there's already a tower named {name}") }
-  @towers_started += 1
-}
-
 fn Parser.add_link(edit self, a: Str, b: Str) {
-  link = Link { one_end: @find_tower(a), other_end: @find_tower(b) }
-  if link.one_end == link.other_end { fail @bad_line("{a} can't be linked to itself") }
-  @network.links.add(link)
+  @network.links.add(Link { one_end: @find_tower(a), other_end: @find_tower(b) })
 }
 
 fn Parser.add_route(edit self, prefix: Prefix, via: Str) {
@@ -191,40 +236,16 @@ fn Parser.add_customer(edit self, block: Prefix, name: Str) {
 
 fn Parser.add_gateway(edit self, listed: GatewayAddresses) {
   tower = @enclosing_tower()
-  @check_addresses(listed)
-  family = listed[0].family
-  if @network.gateways.has(family) { fail @bad_line("there's already an {family.title} gateway") }
-
-  @network.gateways[family] = Gateway { tower, addresses: listed }
+  @network.gateways[listed[0].family] = Gateway { tower, addresses: listed }
   routes = listed.map(address => Route { prefix: address.alone(), target: :local(:gateway) })
   @network.towers[tower].routes.append(routes)
 }
 
-fn Parser.check_addresses(self, listed: GatewayAddresses) {
-  claim succeeds == rules.can_share_a_gateway(listed)
-
-  var seen = Set<Position>()
-  for index, address in listed {
-    invariant every position in seen {
-      any i in 0..index { listed[i].position == position }
-    }
-
-    if address.family != listed[0].family { fail @bad_line("a gateway can't mix IPv4 and IPv6") }
-    if seen.has(address.position) { fail @bad_line("a gateway can't list an address twice") }
-    seen.add(address.position)
-  }
-}
-
 fn Parser.find_tower(self, name: Str) -> TowerId {
-  @tower_ids.get(name) else fail @bad_line("there's no tower named {name}")
+  @tower_ids.get(name) else fail BadLine { line: @line, message: "there's no tower named {name}" }
 }
 
-fn Parser.enclosing_tower(self) -> TowerId {
-  if @towers_started == 0 { fail @bad_line("this has to come after a tower line") }
-  @towers_started - 1
-}
-
-fn Parser.bad_line(self, message: Str) -> BadLine { BadLine { line: @line, message } }
+fn Parser.enclosing_tower(self) -> TowerId { @towers_started - 1 }
 
 fn check_gateways(network: Network, lines: [Statement]) {
   for index, line in lines {

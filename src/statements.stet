@@ -26,6 +26,7 @@ pub fn read(text: Str) -> List<Statement> {
 fn read_line(line: Str) -> Statement {
   claim rules.says(line, result)
 
+  if cuts_a_word(line) { return :unreadable("a # needs a space before it") }
   if stray_break_in(line.trim()) is some(stray) {
     return :unreadable("a line has to end with LF or CR LF, not {stray.title}")
   }
@@ -74,16 +75,7 @@ fn read_gateway(texts: [Str]) -> Statement {
   :gateway(listed)
 }
 
-// The number of the first line whose comment would start in the middle of a word.
-pub fn first_cut_line(text: Str) -> Int? {
-  claim if result is some(line) { rules.is_cut_line(text, line - 1) }
-  claim if result is none {
-    every line in text.lines() { rules.has_whole_words(line) }
-  }
-
-  text.lines().find_where(line => cuts_a_word(line)).map(index => index + 1)
-}
-
+// Whether the line's comment would start in the middle of a word.
 fn cuts_a_word(line: Str) -> Bool {
   claim result == rules.has_touching_hash(line)
   claim result or rules.has_whole_words(line)

@@ -87,7 +87,7 @@ test "a file that can't be used gives no report" with scenarios {
   with_tool(() => {
     write_file("binary", [u8(0xff)])
     expect run_command("missing") == refused("\"missing\": no such file or folder")
-    expect run_command("binary") == refused("the file isn't UTF-8 text")
+    expect run_command("binary") == refused("line 1: the file isn't UTF-8 text")
     expect run_command("-", input: "{one_tower}route ::/0 via b")
       == refused("line 3: there's no tower named b")
   })
@@ -517,5 +517,13 @@ test "if no line has a fault of its own, the first to name an unknown tower is b
   with_tool(() => {
     expect run_command(each("-", "- --down a,b"), input: with_line(5, "tower hubb"))
       == refused("line 1: there's no tower named hub")
+  })
+}
+
+test "a Latin-1 letter in a comment is blamed on its line" with scenarios {
+  (before, after) = with_line(4, "  route 0.0.0.0/0 via hub # caf?").cut('?')
+  with_tool(() => {
+    write_file("latin", concat([before, [0xe9], after else panic("there's a ?")]))
+    expect run_command("latin") == refused("line 4: the file isn't UTF-8 text")
   })
 }

@@ -527,3 +527,29 @@ test "a Latin-1 letter in a comment is blamed on its line" with scenarios {
     expect run_command("latin") == refused("line 4: the file isn't UTF-8 text")
   })
 }
+
+// Latin-1, a stray continuation, a character that's cut short, an overlong LF and a surrogate.
+const broken_characters: List<List<u8>> = [
+  [0xe9],
+  [0x80],
+  [0xf0, 0x9f, 0x93],
+  [0xc0, 0x8a],
+  [0xed, 0xa0, 0x80],
+]
+
+test "the first line that isn't UTF-8 is named, whatever else is wrong with the file" (
+  above: List<Text>,
+  start: Text,
+  below: List<u8>,
+) with scenarios {
+  ending = each("\n", "\r\n")
+  lines = (above + ["café\u{2028}", "", start]).map(line => line.replace("\n", ""))
+  with_tool(() => {
+    for broken in broken_characters {
+      for rest in [[], concat([ending, below])] {
+        write_file("mixed", concat([lines.join(ending), broken, rest]))
+        expect run_command("mixed") == refused("line {lines.size}: the file isn't UTF-8 text")
+      }
+    }
+  })
+}

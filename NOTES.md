@@ -61,7 +61,8 @@
   route. Those are CR, form feed, vertical tab, U+0085, U+2028 and U+2029. The first two may begin or end a line.
 - A line is refused if its first `#` comes directly after anything but the ASCII white space that separates words. So a
   `#` after a no-break space is refused.
-- The file has to be UTF-8. A byte order mark is dropped only at its very start, so joined files may be refused.
+- The file has to be UTF-8. If it isn't, the message names the first line with a bad byte, ahead of any other fault.
+- A byte order mark is dropped only at the file's very start, so joined files may be refused.
 - A prefix needs its length, even if that's /32. An address can't have a zone.
 - A tower's name is one word with no comma, and its case matters.
 - A link that's written twice is one link, and `--down` takes it down in both directions.

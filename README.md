@@ -113,7 +113,8 @@ A `#` that begins a line or follows white space starts a comment, which may hold
 `Shop #4` is `Shop`. A line whose first `#` touches the word before it, as in `via mast#2`, is refused.
 
 If a file is refused, the message names the first line that has a fault of its own, such as `Tower hub` or a second
-`tower mast`. Only if there's none does it name the first line that mentions an unknown tower.
+`tower mast`. Only if there's none does it name the first line that mentions an unknown tower. Text that isn't UTF-8
+comes before both, and is named by its first line with a bad byte.
 
 ## What's proved, and what's tested
 The proofs run from the text of the file to the ranges and verdicts that are printed, with any link down or none. They also
@@ -178,7 +179,7 @@ or link a heading names. The proofs trust Go to read and print each address corr
 **Only tested**
 - That a well-formed line is accepted, and that a good file and a good `--down` get a report at all.
 - The Go code, and that an IPv4 address has 32 bits and an IPv6 one 128.
-- Reading the command line and opening the file.
+- Reading the command line and opening the file, and which line is named if it isn't UTF-8.
 - That each faulty range has its `out:` and `back:` lines, and that they show the paths and the address that were traced.
 - That the brackets show the prefixes of the routes that were traced, each after its own tower.
 - The names and prefixes in headings, the words of flags and messages, and the counts on the last line.

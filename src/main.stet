@@ -38,7 +38,12 @@ fn read_network(file: cli.FileOrDash) -> parser.Parsed {
   }
 
   bytes = io.reader_or_stdin(file.path()).read_all() catch e { fail Failure.bad_input("{e}") }
-  text = bytes.utf8() else fail Failure.bad_input("the file isn't UTF-8 text")
+  text = bytes.utf8() else {
+    at = bytes.find_invalid_utf8() else panic("it isn't UTF-8")
+    line = 1 + bytes[..at].count(byte => byte == '\n')
+    fail Failure.bad_input("line {line}: the file isn't UTF-8 text")
+  }
+
   parser.parse(text) catch e { fail Failure.bad_input("line {e.line}: {e.message}") }
 }
 

@@ -1,9 +1,7 @@
 # Notes
 
 ## Open questions about the spec
-- **Should `--routes` split a faulty range whose addresses pass the same towers by different routes?** The ticket doesn't
-  say. One set of brackets would blame the wrong route for some of them, against rule 4. So the range is split, and the line
-  of counts has each piece as a range. Those counts can then be higher than without `--routes`.
+None.
 
 ## Rules that must always hold
 1. At each tower, the longest matching usable prefix decides the next hop.
@@ -45,7 +43,8 @@
 - Customer blocks may overlap. Each is reported whole, and the part that another `customer` line takes vanishes.
 - A range that fails both outward and back is named for its outward fault. Both paths are printed.
 - Ranges that take the same towers to the same end are one range, even if different routes lead them there. With
-  `--routes`, a faulty range is split just where the brackets on its `out:` line change. A healthy one is never split.
+  `--routes`, a faulty range is split just where the brackets on its `out:` line change, and each piece counts as a
+  range. A healthy one is never split.
 - With `--routes`, each tower that passes traffic on has brackets, and the last name on a line has none. They show the route
   that's chosen with the links that are down there, and on a `back:` line, the route for that line's address.
 - A path has no hop limit, so a long one that arrives is healthy.

@@ -36,6 +36,22 @@ test "$code" = 1
 test "$(tail -n 1 out)" = \
   '51,150 blocks in 51,150 ranges: 38,400 healthy, 12,750 looping, 0 vanishing, 0 with no way back. 0 flags.'
 
+# With a customer's address listed as an outside one, just one of the gateway's routes is flagged.
+code=0
+sed 's/^gateway .*/& 10.0.100.7/' network | "$PROGRAM" - --faults > out || code=$?
+test "$code" = 1
+test "$(grep '^line ' out)" = \
+  'line 53: 10.0.100.0/24 leads back into the network, but holds the outside address 10.0.100.7'
+
+# A fault on the last line is named ahead of an unknown tower on the first.
+last=$(($(wc -l < network) + 2))
+for fault in 'Tower x' '# caf\351'; do
+  code=0
+  { echo 'link t1 x'; cat network; printf "$fault\n"; } | "$PROGRAM" - > out 2> err || code=$?
+  test "$code" = 2
+  grep -q "^towertrace: line $last: " err
+done
+
 # Every link of a tree cuts off all that's below it. The ticket allows a minute for this.
 code=0
 timeout 60 "$PROGRAM" network --each-link > out || code=$?

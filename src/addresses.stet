@@ -192,9 +192,10 @@ proof fn blocks_nest(small: Int, size: Int, large: Int, times: Int, shared: Int)
   require small <= shared < small + size, large <= shared < large + size * times
   claim large <= small, small + size <= large + size * times
 
-  // Counted in small blocks, both start at whole numbers.
   small_start = small / size
   large_start = large / (size * times) * times
+
+  // Counted in small blocks, both start at whole numbers.
   prove small == small_start * size, large == large_start * size
   prove large_start <= small_start < large_start + times
 }

@@ -63,8 +63,6 @@ pub fn PrefixTable.new(routes: [Route], usable: [Bool]) -> PrefixTable {
   starts = cell_starts(routes)
   var winners = List<Size?>.filled(starts.size, none)
   for index in 0..routes.size {
-    invariant winners.size == starts.size
-
     // Each cell has the best of the routes offered so far.
     invariant every cell in 0..starts.size {
       is_best(routes, usable, index, starts[cell], winners[cell])

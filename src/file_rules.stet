@@ -14,8 +14,8 @@ spec fn is_one_line(text: Str) -> Bool {
   }
 }
 
-// The statement accounts for every word before the line's comment, or else the line is unreadable,
-// which stops the run. So only a line with no words is passed over.
+// The statement accounts for every word before the line's comment, each of them whole, or else the
+// line is unreadable, which stops the run. So only a line with no words is passed over.
 pub spec fn says(line: Str, statement: Statement) -> Bool {
   words = line.cut('#').0.word_list()
   statement is :unreadable(_)

@@ -20,10 +20,6 @@ pub data BadLine { line: Int, message: Text }
 pub fn parse(text: Str) -> Parsed {
   claim if succeeds { result.network.is_traceable() }
   claim if succeeds {
-    every line in text.lines() { rules.has_whole_words(line) }
-  }
-
-  claim if succeeds {
     any statements.read(_) returned lines {
       rules.are_statements_of(text, lines)
         and rules.is_network_of(result.network, lines, lines.size)

@@ -553,3 +553,151 @@ test "the first line that isn't UTF-8 is named, whatever else is wrong with the 
     }
   })
 }
+
+test "a file that was saved on Windows is read, and a name's words get one space each"
+    with scenarios {
+  lines = [
+    "\u{feff}# saved on Windows",
+    "link hub mast",
+    "tower hub",
+    "\tgateway 198.51.100.1 203.0.113.9",
+    "\troute 10.0.0.0/23 via mast",
+    "tower mast",
+    "\tcustomer 10.0.0.0/24 Café \t Mũrang'a",
+    "\tcustomer 10.0.1.7/32 Pump",
+    "\troute 0.0.0.0/0 via hub",
+  ]
+
+  expected = """
+    Café Mũrang'a: 10.0.0.0/24 at mast
+      10.0.0.0 - 10.0.0.255: healthy
+
+    Pump: 10.0.1.7/32 at mast
+      10.0.1.7 - 10.0.1.7: healthy
+
+    2 blocks in 2 ranges: 2 healthy, 0 looping, 0 vanishing, 0 with no way back. 0 flags.
+
+    """
+
+  with_tool(() => {
+    write_file("nets/coast.net", lines.join("\r\n"))
+    expect run_command("nets/coast.net") == CommandResult { exit_code: 0, stdout: expected }
+  })
+}
+
+test "a block that's written again vanishes, and an IPv4-mapped route takes no IPv4 traffic"
+    with scenarios {
+  input = """
+    link hub mast
+    link hub spur
+    tower hub
+      gateway 198.51.100.1
+      route 10.0.0.0/24 via mast
+      route 10.0.0.0/24 via spur
+      route ::ffff:10.0.0.128/121 via spur
+    tower mast
+      customer 10.0.0.0/24 Ann
+      customer 10.0.0.0/24 Ann
+      route 0.0.0.0/0 via hub
+    tower spur
+      customer 10.0.0.0/24 Ann
+      route 0.0.0.0/0 via hub
+    """
+
+  expected = """
+    Ann: 10.0.0.0/24 at mast
+      10.0.0.0 - 10.0.0.255: healthy
+
+    Ann: 10.0.0.0/24 at mast
+      10.0.0.0 - 10.0.0.255: vanishes
+        out:  hub > mast (taken by Ann, 10.0.0.0/24)
+        back: mast > hub (arrives)
+
+    Ann: 10.0.0.0/24 at spur
+      10.0.0.0 - 10.0.0.255: vanishes
+        out:  hub > mast (taken by Ann, 10.0.0.0/24)
+        back: spur > hub (arrives)
+
+    3 blocks in 3 ranges: 1 healthy, 0 looping, 2 vanishing, 0 with no way back. 0 flags.
+
+    """
+
+  with_tool(() => {
+    expect run_command("-", input: input) == CommandResult { exit_code: 1, stdout: expected }
+  })
+}
+
+test "a block can be its whole family, with the gateway at either end of it" with scenarios {
+  input = """
+    link hub mast
+    tower hub
+      gateway 255.255.255.255
+      gateway ::
+      route 0.0.0.0/1 via mast
+      route ::/0 via mast
+    tower mast
+      customer 0.0.0.0/0 Four
+      customer ::/0 Six
+      route 255.255.255.255/32 via hub
+      route ::/128 via hub
+      route 8000::/1 via hub
+    """
+
+  expected = """
+    Four: 0.0.0.0/0 at mast
+      0.0.0.0 - 127.255.255.255: healthy
+      128.0.0.0 - 255.255.255.254: vanishes
+        out:  hub (no usable route)
+        back: mast > hub (arrives)
+      255.255.255.255 - 255.255.255.255: vanishes
+        out:  hub (taken by the gateway)
+        back: mast > hub (arrives)
+
+    Six: ::/0 at mast
+      :: - ::: vanishes
+        out:  hub (taken by the gateway)
+        back: mast > hub (arrives)
+      ::1 - 7fff:ffff:ffff:ffff:ffff:ffff:ffff:ffff: healthy
+      8000:: - ffff:ffff:ffff:ffff:ffff:ffff:ffff:ffff: loops
+        out:  hub > mast > hub (loop)
+        back: mast > hub (arrives)
+
+    2 blocks in 6 ranges: 2 healthy, 1 looping, 3 vanishing, 0 with no way back. 0 flags.
+
+    """
+
+  with_tool(() => {
+    expect run_command("-", input: input) == CommandResult { exit_code: 1, stdout: expected }
+  })
+}
+
+test "a line separator is refused in a comment that isn't on the last line" with scenarios {
+  input =
+    hub_and_mast.replace("via mast", "via mast # the school\u{2028}  route 10.0.0.0/25 via hub")
+  with_tool(() => {
+    expect run_command("-", input: input)
+      == refused("line 4: a line has to end with LF or CR LF, not U+2028")
+  })
+}
+
+test "the first customer with no gateway is blamed, ahead of a bad --down" with scenarios {
+  blocks = "Ann\n  customer 2001:db8:1::/48 Ann\n  customer 2001:db8:2::/48 Ben"
+  with_tool(() => {
+    expect run_command("- --down hub,spur", input: hub_and_mast.replace("Ann", blocks))
+      == refused("line 7: there's no IPv6 gateway to trace this block from")
+  })
+}
+
+test "a link from an unknown tower to itself is blamed, ahead of the lines above it"
+    with scenarios {
+  input = """
+    tower hub
+      customer 10.0.0.0/24 Ann
+      route 0.0.0.0/0 via mast
+    link spur spur
+    """
+
+  with_tool(() => {
+    expect run_command("-", input: input) == refused("line 4: spur can't be linked to itself")
+  })
+}

@@ -251,3 +251,58 @@ test "the last tower's routes aren't shown, so they split no range" with scenari
     expect outcome == run_command("-", input: input)
   })
 }
+
+test "--routes splits the ranges under a link, with every other option given too" with scenarios {
+  input = """
+    link mast hub
+    link hub ridge
+    link ridge mast
+    link hub mast
+    link hub spur
+    link spur mast
+    tower hub
+      gateway 198.51.100.1 203.0.113.9
+      route 10.0.0.0/24 via spur
+      route 10.0.0.0/24 via mast
+      route 10.0.0.0/16 via ridge
+    tower ridge
+      route 10.0.0.0/8 via mast
+      route 10.0.0.64/26 via mast
+      route 198.51.100.0/24 via hub
+    tower spur
+      route 10.0.0.0/24 via mast
+      route 0.0.0.0/0 via hub
+    tower mast
+      customer 10.0.0.0/24 Ann
+      route 0.0.0.0/0 via hub
+      route 0.0.0.0/0 via ridge
+    """
+
+  expected = """
+    The link between spur and hub is down.
+
+    1 block in 1 range: 1 healthy, 0 looping, 0 vanishing, 0 with no way back. 0 flags.
+
+    Without mast,hub:
+
+    Ann: 10.0.0.0/24 at mast
+      10.0.0.0 - 10.0.0.63: no way back
+        out:  hub [10.0.0.0/16] > ridge [10.0.0.0/8] > mast (arrives)
+        back: mast [0.0.0.0/0] > ridge (no usable route) for 203.0.113.9
+      10.0.0.64 - 10.0.0.127: no way back
+        out:  hub [10.0.0.0/16] > ridge [10.0.0.64/26] > mast (arrives)
+        back: mast [0.0.0.0/0] > ridge (no usable route) for 203.0.113.9
+      10.0.0.128 - 10.0.0.255: no way back
+        out:  hub [10.0.0.0/16] > ridge [10.0.0.0/8] > mast (arrives)
+        back: mast [0.0.0.0/0] > ridge (no usable route) for 203.0.113.9
+
+    mast,hub: 1 block hurt, 0 cut off
+    4 links tried, 1 harmful. 1 block at risk.
+
+    """
+
+  with_tool(() => {
+    expect run_command("--routes --each-link --down spur,hub --faults -", input: input)
+      == CommandResult { exit_code: 1, stdout: expected }
+  })
+}

@@ -1,8 +1,9 @@
 // Divides each customer's block into ranges that behave alike, and judges each one.
 
-import ./addresses { Address, Position }
+import ./addresses { Position }
+import ./audit_rules as rules
 import ./network { CustomerId, GatewayAddresses, Link, Network, RouteId, TowerId }
-import ./routing_rules as rules
+import ./routing_rules
 import ./tracer { Tracer, Trail }
 
 pub type Verdict = healthy | loops | vanishes | no_way_back
@@ -31,9 +32,9 @@ pub fn audit(network: Network, down: [Link], notes_routes: Bool = false) -> List
   claim terminates
   claim never panics
   claim result.size == network.customers.size
-  claim every id, finding in result { is_sound(network, down, id, finding) }
+  claim every id, finding in result { rules.is_sound(network, down, id, finding) }
   claim every id, finding in result {
-    rules.has_true_routes(network, down, id, notes_routes, finding)
+    routing_rules.has_true_routes(network, down, id, notes_routes, finding)
   }
 
   ipv4 = Tracer.new(network, down, :ipv4, notes_routes)
@@ -51,38 +52,11 @@ pub fn audit(network: Network, down: [Link], notes_routes: Bool = false) -> List
   findings
 }
 
-pub spec fn is_sound(network: Network, down: [Link], id: CustomerId, finding: Finding) -> Bool {
-  id < network.customers.size
-    and rules.covers_once(
-      finding.ranges,
-      network.customers[id].block.first,
-      network.customers[id].block.last,
-    )
-    and rules.are_widest(finding.ranges)
-    and is_truly_judged(network, down, id, finding)
-}
-
-// The trails are the true ones, and each range has the verdict that they earn it.
-pub spec fn is_truly_judged(
-  network: Network,
-  down: [Link],
-  id: CustomerId,
-  finding: Finding,
-) -> Bool {
-  rules.has_true_trails(network, down, id, finding)
-    and rules.stays_on_air(network, down, finding.back.trail)
-    and every range in finding.ranges {
-      rules.stays_on_air(network, down, range.outward)
-        and (range.verdict == :healthy) == rules.both_arrive(id, range.outward, finding.back.trail)
-        and rules.deserves(id, range.outward, finding.back.trail, range.verdict)
-    }
-}
-
 fn audit_customer(tracer: Tracer, id: CustomerId) -> Finding {
   proved require tracer.network.is_traceable(), id < tracer.network.customers.size
   proved require tracer.network.customers[id].block.family == tracer.family
-  claim is_sound(tracer.network, tracer.down, id, result)
-  claim rules.has_true_routes(tracer.network, tracer.down, id, tracer.notes_routes, result)
+  claim rules.is_sound(tracer.network, tracer.down, id, result)
+  claim routing_rules.has_true_routes(tracer.network, tracer.down, id, tracer.notes_routes, result)
 
   customer = tracer.network.customers[id]
   gateway =
@@ -96,9 +70,9 @@ fn audit_customer(tracer: Tracer, id: CustomerId) -> Finding {
 pub fn new_faults(tracer: Tracer, id: CustomerId, start: Finding) -> Finding {
   proved require tracer.network.is_traceable(), id < tracer.network.customers.size
   proved require tracer.network.customers[id].block.family == tracer.family
-  proved require rules.are_widest(start.ranges)
+  proved require routing_rules.are_widest(start.ranges)
   claim are_new_faults(tracer.network, tracer.down, id, start, result)
-  claim rules.has_true_routes(tracer.network, tracer.down, id, tracer.notes_routes, result)
+  claim routing_rules.has_true_routes(tracer.network, tracer.down, id, tracer.notes_routes, result)
 
   gateway = tracer.network.gateways[tracer.family]
   back = deciding_reply(tracer, tracer.network.customers[id].tower, gateway.addresses)
@@ -108,41 +82,45 @@ pub fn new_faults(tracer: Tracer, id: CustomerId, start: Finding) -> Finding {
       range.verdict != :healthy and is_traced(tracer, gateway.tower, id, back.trail, range)
     }
 
-    invariant rules.are_widest_with_gaps(ranges)
+    invariant routing_rules.are_widest_with_gaps(ranges)
     invariant if ranges.last() is some(previous) {
       index > 0 and previous.last <= start.ranges[index - 1].last
     }
 
     invariant every position: Position {
-      rules.times_covered(ranges, position)
-        == if rules.is_healthy(tracer.network, tracer.down, id, position) {
+      routing_rules.times_covered(ranges, position)
+        == if routing_rules.is_healthy(tracer.network, tracer.down, id, position) {
           0
         } else {
-          rules.times_called_healthy(start.ranges[..index], position)
+          routing_rules.times_called_healthy(start.ranges[..index], position)
         }
     }
 
     if was.verdict != :healthy { continue }
     pieces = divide(tracer, gateway.tower, was.first, was.last, id, back.trail)
-    proof verdicts_are_exact(tracer.network, tracer.down, id, Finding { ranges: pieces, back })
+    proof rules.verdicts_are_exact(tracer.network, tracer.down, id, Finding {
+      ranges: pieces,
+      back,
+    })
+
     spec earlier = ranges
     for at, piece in pieces {
       invariant every range in ranges {
         range.verdict != :healthy and is_traced(tracer, gateway.tower, id, back.trail, range)
       }
 
-      invariant rules.are_widest_with_gaps(ranges)
+      invariant routing_rules.are_widest_with_gaps(ranges)
       invariant if ranges.last() is some(previous) {
         if at == 0 { previous.last < was.first } else { previous.last <= pieces[at - 1].last }
       }
 
       invariant every position: Position {
-        rules.times_covered(ranges, position)
-          == rules.times_covered(earlier, position)
-            + if rules.is_healthy(tracer.network, tracer.down, id, position) {
+        routing_rules.times_covered(ranges, position)
+          == routing_rules.times_covered(earlier, position)
+            + if routing_rules.is_healthy(tracer.network, tracer.down, id, position) {
               0
             } else {
-              rules.times_covered(pieces[..at], position)
+              routing_rules.times_covered(pieces[..at], position)
             }
       }
 
@@ -161,14 +139,14 @@ pub spec fn are_new_faults(
   start: Finding,
   faults: Finding,
 ) -> Bool {
-  is_truly_judged(network, down, id, faults)
-    and rules.are_widest_with_gaps(faults.ranges)
+  rules.is_truly_judged(network, down, id, faults)
+    and routing_rules.are_widest_with_gaps(faults.ranges)
     and every position: Position {
-      rules.times_covered(faults.ranges, position)
-        == if rules.is_healthy(network, down, id, position) {
+      routing_rules.times_covered(faults.ranges, position)
+        == if routing_rules.is_healthy(network, down, id, position) {
           0
         } else {
-          rules.times_called_healthy(start.ranges, position)
+          routing_rules.times_called_healthy(start.ranges, position)
         }
     }
 }
@@ -182,10 +160,10 @@ spec fn is_traced(
   back: Trail,
   range: Range,
 ) -> Bool {
-  rules.is_uniform(tracer.network, tracer.down, from, tracer.family, range)
-    and rules.stays_on_air(tracer.network, tracer.down, range.outward)
+  routing_rules.is_uniform(tracer.network, tracer.down, from, tracer.family, range)
+    and routing_rules.stays_on_air(tracer.network, tracer.down, range.outward)
     and range.verdict == judge(id, range.outward, back)
-    and rules.has_outward_routes(
+    and routing_rules.has_outward_routes(
       tracer.network, tracer.down, tracer.family, tracer.notes_routes, range,
     )
 }
@@ -193,15 +171,17 @@ spec fn is_traced(
 // Returns the first reply that fails, or the first of all if every one arrives.
 fn deciding_reply(tracer: Tracer, from: TowerId, listed: GatewayAddresses) -> Reply {
   proved require every address in listed { address.family == tracer.family }
-  claim rules.is_deciding_reply(tracer.network, tracer.down, from, listed, result)
-  claim rules.stays_on_air(tracer.network, tracer.down, result.trail)
-  claim rules.has_reply_routes(tracer.network, tracer.down, listed, tracer.notes_routes, result)
+  claim routing_rules.is_deciding_reply(tracer.network, tracer.down, from, listed, result)
+  claim routing_rules.stays_on_air(tracer.network, tracer.down, result.trail)
+  claim routing_rules.has_reply_routes(
+    tracer.network, tracer.down, listed, tracer.notes_routes, result,
+  )
 
   first = trace_reply(tracer, from, listed, 0)
   if first.trail.ending != :delivered(:gateway) { return first }
   for to in 1..listed.size {
     invariant every i in 0..to {
-      rules.reply_arrives(tracer.network, tracer.down, from, listed[i])
+      routing_rules.reply_arrives(tracer.network, tracer.down, from, listed[i])
     }
 
     reply = trace_reply(tracer, from, listed, to)
@@ -227,18 +207,17 @@ fn divide(
   back: Trail,
 ) -> List<Range> {
   proved require first <= last
-  claim rules.covers_once(result, first, last), rules.are_widest(result)
+  claim routing_rules.covers_once(result, first, last), routing_rules.are_widest(result)
   claim result.size > 0 and result[0].first == first and result[result.size - 1].last == last
   claim every range in result { is_traced(tracer, from, id, back, range) }
 
   var ranges = List<Range>(), next = first
   loop {
     decreases last - next
-    invariant first <= next <= last, rules.are_widest(ranges)
+    invariant first <= next <= last, routing_rules.are_widest(ranges)
     invariant if ranges.last() is some(previous) { previous.last + 1 == next }
     invariant every position: Position {
-      ranges.count(range => range.first <= position <= range.last)
-        == if first <= position < next { 1 } else { 0 }
+      routing_rules.times_covered(ranges, position) == if first <= position < next { 1 } else { 0 }
     }
 
     invariant if ranges.is_empty() { next == first } else { ranges[0].first == first }
@@ -258,8 +237,8 @@ fn divide(
 // routes are to be shown.
 fn add_range(edit ranges: List<Range>, take range: Range) {
   claim every position: Position {
-    rules.times_covered(ranges, position)
-      == rules.times_covered(old ranges, position)
+    routing_rules.times_covered(ranges, position)
+      == routing_rules.times_covered(old ranges, position)
         + if range.first <= position <= range.last { 1 } else { 0 }
   }
 
@@ -283,166 +262,5 @@ fn judge(id: CustomerId, outward: Trail, back: Trail) -> Verdict {
     :no_route => :vanishes
     :delivered(host) if host != :customer(id) => :vanishes
     :delivered(_) => if back.ending == :delivered(:gateway) { :healthy } else { :no_way_back }
-  }
-}
-
-// The worst harm would be to call an address healthy when it's cut off. Whatever trail the rules
-// give an address in a healthy range, it ends with that customer, at the customer's own tower, and
-// the reply that's kept ends at the gateway's.
-pub proof fn healthy_means_reachable(
-  network: Network,
-  down: [Link],
-  id: CustomerId,
-  finding: Finding,
-  range: Range,
-  position: Position,
-  trail: Trail,
-) {
-  require network.is_traceable(), is_sound(network, down, id, finding)
-
-  spec customer = network.customers[id]
-  spec gateway = network.gateways[customer.block.family]
-
-  require finding.ranges.has(range),
-    range.verdict == :healthy,
-    range.first <= position <= range.last
-  require rules.follows(network, down, gateway.tower, customer.block.family, position, trail)
-
-  claim trail.ending == :delivered(:customer(id)), trail.towers.last() == customer.tower
-  claim finding.back.trail.towers.last() == gateway.tower
-
-  rules.has_one_trail(
-    network, down, gateway.tower, customer.block.family, position, trail, range.outward,
-  )
-}
-
-// Nor is a healthy range cut off from any address that its gateway lists. Whatever trail the rules
-// give a reply to one, it ends with the gateway, at the gateway's own tower.
-pub proof fn healthy_means_every_reply_arrives(
-  network: Network,
-  down: [Link],
-  id: CustomerId,
-  finding: Finding,
-  address: Address,
-  trail: Trail,
-) {
-  require network.is_traceable(), is_sound(network, down, id, finding)
-
-  spec customer = network.customers[id]
-  spec gateway = network.gateways[customer.block.family]
-
-  require any range in finding.ranges { range.verdict == :healthy }
-  require gateway.addresses.has(address)
-  require rules.follows(network, down, customer.tower, address.family, address.position, trail)
-
-  claim trail.ending == :delivered(:gateway), trail.towers.last() == gateway.tower
-
-  prove rules.reply_arrives(network, down, customer.tower, address)
-  prove every other: Trail {
-    if rules.follows(network, down, customer.tower, address.family, address.position, other) {
-      other == trail
-    }
-  } by {
-    rules.has_one_trail(
-      network, down, customer.tower, address.family, address.position, other, trail,
-    )
-  }
-}
-
-// An address is in a healthy range when, and only when, the rules make it healthy.
-pub proof fn verdicts_are_exact(network: Network, down: [Link], id: CustomerId, finding: Finding) {
-  require is_truly_judged(network, down, id, finding)
-  claim every range in finding.ranges {
-    every position: Position {
-      if range.first <= position <= range.last {
-        (range.verdict == :healthy) == rules.is_healthy(network, down, id, position)
-      }
-    }
-  } by {
-    verdict_is_exact(network, down, id, range, finding.back, position)
-  }
-}
-
-// However two findings cut a block into ranges, as with and without --routes, they give an address
-// the same verdict.
-pub proof fn verdicts_agree(
-  network: Network,
-  down: [Link],
-  id: CustomerId,
-  a: Finding,
-  b: Finding,
-  in_a: Range,
-  in_b: Range,
-  position: Position,
-) {
-  require is_truly_judged(network, down, id, a), is_truly_judged(network, down, id, b)
-  require a.ranges.has(in_a), in_a.first <= position <= in_a.last
-  require b.ranges.has(in_b), in_b.first <= position <= in_b.last
-  claim in_a.verdict == in_b.verdict
-
-  family = network.customers[id].block.family
-  from = network.gateways[family].tower
-  verdict_is_exact(network, down, id, in_a, a.back, position)
-  verdict_is_exact(network, down, id, in_b, b.back, position)
-  rules.has_one_trail(network, down, from, family, position, in_a.outward, in_b.outward)
-}
-
-// If one audit finds a block wholly healthy, so does any other. So --routes can't change what the
-// first report does to the exit code.
-pub proof fn all_clears_agree(
-  network: Network,
-  down: [Link],
-  id: CustomerId,
-  a: Finding,
-  b: Finding,
-) {
-  require is_sound(network, down, id, a), is_sound(network, down, id, b)
-  require every range in a.ranges { range.verdict == :healthy }
-  claim every range in b.ranges { range.verdict == :healthy } by {
-    prove rules.times_covered(b.ranges, range.first) > 0
-    prove rules.times_covered(a.ranges, range.first) == 1
-    if a.ranges.first_where(other => other.first <= range.first <= other.last) is some(other) {
-      verdicts_agree(network, down, id, a, b, other, range, range.first)
-    }
-  }
-}
-
-proof fn verdict_is_exact(
-  network: Network,
-  down: [Link],
-  id: CustomerId,
-  range: Range,
-  back: Reply,
-  position: Position,
-) {
-  require id < network.customers.size and network.gateways.has(network.customers[id].block.family)
-
-  spec customer = network.customers[id]
-  spec family = customer.block.family
-  spec gateway = network.gateways[family]
-
-  require rules.is_deciding_reply(network, down, customer.tower, gateway.addresses, back)
-  require rules.follows(network, down, gateway.tower, family, position, range.outward)
-
-  claim rules.both_arrive(id, range.outward, back.trail)
-    == rules.is_healthy(network, down, id, position)
-
-  address = gateway.addresses[back.to]
-  prove every other: Trail {
-    if rules.follows(network, down, gateway.tower, family, position, other) {
-      other == range.outward
-    }
-  } by {
-    rules.has_one_trail(network, down, gateway.tower, family, position, other, range.outward)
-  }
-
-  prove every other: Trail {
-    if rules.follows(network, down, customer.tower, address.family, address.position, other) {
-      other == back.trail
-    }
-  } by {
-    rules.has_one_trail(
-      network, down, customer.tower, address.family, address.position, other, back.trail,
-    )
   }
 }

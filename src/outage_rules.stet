@@ -3,6 +3,7 @@
 
 import ./addresses { Family, Position }
 import ./audit { Finding }
+import ./audit_rules
 import ./network { CustomerId, Link, Network, Target, TowerId }
 import ./outages { Hurt, Trial }
 import ./routing_rules { follows, holds, is_healthy, is_up, joins, sends }
@@ -40,7 +41,7 @@ pub spec fn are_true_faults(
       == if hurts(network, down, link, id, position) { 1 } else { 0 }
   })
     and routing_rules.are_widest_with_gaps(faults.ranges)
-    and audit.is_truly_judged(network, down + [link], id, faults)
+    and audit_rules.is_truly_judged(network, down + [link], id, faults)
 }
 
 pub spec fn is_true_hurt(network: Network, down: [Link], link: Link, hurt: Hurt) -> Bool {
@@ -133,7 +134,7 @@ pub proof fn harmless_means_safe(
   trials: [Trial],
 ) {
   require start.size == network.customers.size
-  require every id, finding in start { audit.is_sound(network, down, id, finding) }
+  require every id, finding in start { audit_rules.is_sound(network, down, id, finding) }
   require every finding in start {
     every range in finding.ranges { range.verdict == :healthy }
   }
@@ -147,7 +148,7 @@ pub proof fn harmless_means_safe(
     }
   } by {
     // The address is in one range, which is healthy, and no verdict is wrong.
-    audit.verdicts_are_exact(network, down, id, start[id])
+    audit_rules.verdicts_are_exact(network, down, id, start[id])
     prove routing_rules.times_covered(start[id].ranges, position) == 1
     prove is_healthy(network, down, id, position)
     prove every link in network.links { is_healthy(network, down + [link], id, position) } by {

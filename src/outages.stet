@@ -3,6 +3,7 @@
 import graph { UnionFind }
 import ./addresses { Address, Position }
 import ./audit { Finding }
+import ./audit_rules
 import ./network { CustomerId, Link, Network, TowerId }
 import ./outage_rules as rules
 import ./routing_rules
@@ -27,7 +28,7 @@ pub fn try_each_link(
   notes_routes: Bool = false,
 ) -> List<Trial> {
   proved require network.is_traceable(), start.size == network.customers.size
-  proved require every id, finding in start { audit.is_sound(network, down, id, finding) }
+  proved require every id, finding in start { audit_rules.is_sound(network, down, id, finding) }
   claim rules.are_true_trials(network, down, result)
   claim every trial in result { rules.has_true_routes(network, down, notes_routes, trial) }
 
@@ -93,7 +94,7 @@ fn working_links(network: Network, down: [Link]) -> List<Link> {
 // addresses. Losing any other link takes away only routes that they don't use, so it can't hurt
 // them.
 fn needed_links(tracer: Tracer, id: CustomerId, start: Finding) -> Set<Link> {
-  proved require audit.is_sound(tracer.network, tracer.down, id, start)
+  proved require audit_rules.is_sound(tracer.network, tracer.down, id, start)
   proved require tracer.network.is_traceable(),
     tracer.network.customers[id].block.family == tracer.family
   claim has_needs(tracer.network, tracer.down, id, result)
@@ -161,7 +162,10 @@ fn find_hurt(
   proved require ipv4.down == down + [link], ipv6.down == ipv4.down
   proved require ipv6.notes_routes == ipv4.notes_routes
   proved require start.size == ipv4.network.customers.size, needs.size == start.size
-  proved require every id, finding in start { audit.is_sound(ipv4.network, down, id, finding) }
+  proved require every id, finding in start {
+    audit_rules.is_sound(ipv4.network, down, id, finding)
+  }
+
   proved require every id, links in needs { has_needs(ipv4.network, down, id, links) }
   claim rules.lists_hurt(ipv4.network, down, link, start.size, result)
   claim rules.has_true_routes(ipv4.network, down, ipv4.notes_routes, Trial { link, hurt: result })
@@ -245,7 +249,7 @@ proof fn is_spared(
   link: Link,
   position: Position,
 ) {
-  require audit.is_sound(network, down, id, start)
+  require audit_rules.is_sound(network, down, id, start)
 
   spec customer = network.customers[id]
   spec family = customer.block.family
@@ -264,7 +268,7 @@ proof fn is_spared(
   claim not rules.hurts(network, down, link, id, position)
 
   if rules.hurts(network, down, link, id, position) {
-    audit.verdicts_are_exact(network, down, id, start)
+    audit_rules.verdicts_are_exact(network, down, id, start)
     prove routing_rules.times_covered(start.ranges, position) == 1
     if start.ranges.first_where(range => range.first <= position <= range.last) is some(range) {
       rules.still_follows(network, down, link, gateway.tower, family, position, range.outward)
@@ -318,7 +322,7 @@ proof fn new_faults_are_hurt(
   start: Finding,
   faults: Finding,
 ) {
-  require audit.is_sound(network, down, id, start)
+  require audit_rules.is_sound(network, down, id, start)
   require audit.are_new_faults(network, down + [link], id, start, faults)
   claim rules.are_true_faults(network, down, link, id, faults)
   claim rules.hurts_block(network, down, link, id) == (faults.ranges.size > 0)
@@ -331,7 +335,7 @@ proof fn new_faults_are_hurt(
         0
       }
   } by {
-    audit.verdicts_are_exact(network, down, id, start)
+    audit_rules.verdicts_are_exact(network, down, id, start)
   }
 
   if faults.ranges.first() is some(range) {

@@ -200,8 +200,7 @@ pub spec fn stays_on_air(network: Network, down: [Link], trail: Trail) -> Bool {
 // Each address from `first` through `last` is in exactly one range, and no other address is in any.
 pub spec fn covers_once(ranges: [Range], first: Position, last: Position) -> Bool {
   every position: Position {
-    ranges.count(range => range.first <= position <= range.last)
-      == if first <= position <= last { 1 } else { 0 }
+    times_covered(ranges, position) == if first <= position <= last { 1 } else { 0 }
   }
 }
 

@@ -37,16 +37,12 @@ pub fn audit(network: Network, down: [Link], notes_routes: Bool = false) -> List
     routing_rules.has_true_routes(network, down, id, notes_routes, finding)
   }
 
-  ipv4 = Tracer.new(network, down, :ipv4, notes_routes)
-  ipv6 = Tracer.new(network, down, :ipv6, notes_routes)
+  tracer = Tracer.new(network, down, notes_routes)
   var findings = List<Finding>()
-  for id, customer in network.customers {
+  for id in 0..network.customers.size {
     invariant findings.size == id
 
-    findings.push(match customer.block.family {
-      :ipv4 => audit_customer(ipv4, id)
-      :ipv6 => audit_customer(ipv6, id)
-    })
+    findings.push(audit_customer(tracer, id))
   }
 
   findings
@@ -54,32 +50,29 @@ pub fn audit(network: Network, down: [Link], notes_routes: Bool = false) -> List
 
 fn audit_customer(tracer: Tracer, id: CustomerId) -> Finding {
   proved require tracer.network.is_traceable(), id < tracer.network.customers.size
-  proved require tracer.network.customers[id].block.family == tracer.family
   claim rules.is_sound(tracer.network, tracer.down, id, result)
   claim routing_rules.has_true_routes(tracer.network, tracer.down, id, tracer.notes_routes, result)
 
   customer = tracer.network.customers[id]
-  gateway =
-    tracer.network.gateways.get(tracer.family) else panic("a traceable network has this gateway")
+  gateway = tracer.network.gateway_of(id)
   back = deciding_reply(tracer, customer.tower, gateway.addresses)
-  ranges = divide(tracer, gateway.tower, customer.block.first, customer.block.last, id, back.trail)
+  ranges = divide(tracer, id, back.trail, customer.block.first, customer.block.last)
   Finding { ranges, back }
 }
 
 // Traces again the addresses that were healthy in `start`, and keeps those that no longer are.
 pub fn new_faults(tracer: Tracer, id: CustomerId, start: Finding) -> Finding {
   proved require tracer.network.is_traceable(), id < tracer.network.customers.size
-  proved require tracer.network.customers[id].block.family == tracer.family
   proved require routing_rules.are_widest(start.ranges)
   claim are_new_faults(tracer.network, tracer.down, id, start, result)
   claim routing_rules.has_true_routes(tracer.network, tracer.down, id, tracer.notes_routes, result)
 
-  gateway = tracer.network.gateways[tracer.family]
+  gateway = tracer.network.gateway_of(id)
   back = deciding_reply(tracer, tracer.network.customers[id].tower, gateway.addresses)
   var ranges = List<Range>()
   for index, was in start.ranges {
     invariant every range in ranges {
-      range.verdict != :healthy and is_traced(tracer, gateway.tower, id, back.trail, range)
+      range.verdict != :healthy and is_traced(tracer, id, back.trail, range)
     }
 
     invariant routing_rules.are_widest_with_gaps(ranges)
@@ -97,7 +90,7 @@ pub fn new_faults(tracer: Tracer, id: CustomerId, start: Finding) -> Finding {
     }
 
     if was.verdict != :healthy { continue }
-    pieces = divide(tracer, gateway.tower, was.first, was.last, id, back.trail)
+    pieces = divide(tracer, id, back.trail, was.first, was.last)
     proof rules.verdicts_are_exact(tracer.network, tracer.down, id, Finding {
       ranges: pieces,
       back,
@@ -106,7 +99,7 @@ pub fn new_faults(tracer: Tracer, id: CustomerId, start: Finding) -> Finding {
     spec earlier = ranges
     for at, piece in pieces {
       invariant every range in ranges {
-        range.verdict != :healthy and is_traced(tracer, gateway.tower, id, back.trail, range)
+        range.verdict != :healthy and is_traced(tracer, id, back.trail, range)
       }
 
       invariant routing_rules.are_widest_with_gaps(ranges)
@@ -153,24 +146,21 @@ pub spec fn are_new_faults(
 
 // Every address in the range takes its outward trail, which stays on the air and decides its
 // verdict. Any routes that it has are theirs too.
-spec fn is_traced(
-  tracer: Tracer,
-  from: TowerId,
-  id: CustomerId,
-  back: Trail,
-  range: Range,
-) -> Bool {
-  routing_rules.is_uniform(tracer.network, tracer.down, from, tracer.family, range)
+spec fn is_traced(tracer: Tracer, id: CustomerId, back: Trail, range: Range) -> Bool {
+  customer = tracer.network.customers.get(id) else return false
+  family = customer.block.family
+  gateway = tracer.network.gateways.get(family) else return false
+  routing_rules.is_uniform(tracer.network, tracer.down, gateway.tower, family, range)
     and routing_rules.stays_on_air(tracer.network, tracer.down, range.outward)
     and range.verdict == judge(id, range.outward, back)
     and routing_rules.has_outward_routes(
-      tracer.network, tracer.down, tracer.family, tracer.notes_routes, range,
+      tracer.network, tracer.down, family, tracer.notes_routes, range,
     )
 }
 
 // Returns the first reply that fails, or the first of all if every one arrives.
 fn deciding_reply(tracer: Tracer, from: TowerId, listed: GatewayAddresses) -> Reply {
-  proved require every address in listed { address.family == tracer.family }
+  proved require tracer.network.has_true_ids(), from < tracer.network.towers.size
   claim routing_rules.is_deciding_reply(tracer.network, tracer.down, from, listed, result)
   claim routing_rules.stays_on_air(tracer.network, tracer.down, result.trail)
   claim routing_rules.has_reply_routes(
@@ -192,7 +182,9 @@ fn deciding_reply(tracer: Tracer, from: TowerId, listed: GatewayAddresses) -> Re
 }
 
 fn trace_reply(tracer: Tracer, from: TowerId, listed: GatewayAddresses, to: Size) -> Reply {
-  traced = tracer.trace(from, listed[to].position)
+  proved require tracer.network.has_true_ids(), from < tracer.network.towers.size
+
+  traced = tracer.trace(from, listed[to].family, listed[to].position)
   Reply { to, trail: traced.trail, routes: traced.routes }
 }
 
@@ -200,17 +192,19 @@ fn trace_reply(tracer: Tracer, from: TowerId, listed: GatewayAddresses, to: Size
 // on the number of routes, and not on the size of the block.
 fn divide(
   tracer: Tracer,
-  from: TowerId,
-  first: Position,
-  last: Position,
   id: CustomerId,
   back: Trail,
+  first: Position,
+  last: Position,
 ) -> List<Range> {
+  proved require tracer.network.is_traceable(), id < tracer.network.customers.size
   proved require first <= last
   claim routing_rules.covers_once(result, first, last), routing_rules.are_widest(result)
   claim result.size > 0 and result[0].first == first and result[result.size - 1].last == last
-  claim every range in result { is_traced(tracer, from, id, back, range) }
+  claim every range in result { is_traced(tracer, id, back, range) }
 
+  from = tracer.network.gateway_of(id).tower
+  family = tracer.network.customers[id].block.family
   var ranges = List<Range>(), next = first
   loop {
     decreases last - next
@@ -221,9 +215,9 @@ fn divide(
     }
 
     invariant if ranges.is_empty() { next == first } else { ranges[0].first == first }
-    invariant every range in ranges { is_traced(tracer, from, id, back, range) }
+    invariant every range in ranges { is_traced(tracer, id, back, range) }
 
-    traced = tracer.trace(from, next)
+    traced = tracer.trace(from, family, next)
     end = min(traced.last, last)
     verdict = judge(id, traced.trail, back)
     routes: List<RouteId> = if verdict == :healthy { [] } else { traced.routes }

@@ -93,7 +93,7 @@ test "a block can be the whole IPv6 space" {
 fn lost_with_link(hub: Str, ridge: Str) -> List<Text> {
   way_round = "route 0.0.0.0/0 via ridge;tower ridge;link hub ridge;link ridge spoke"
   parsed = hub_and_spoke(hub, "{ann};{way_round};route 192.0.2.1/32 via hub;{ridge}")
-  tracer = Tracer.new(parsed, [Link { one_end: 0, other_end: 1 }], :ipv4)
+  tracer = Tracer.new(parsed, [Link { one_end: 0, other_end: 1 }])
   listed(parsed, [new_faults(tracer, 0, audit(parsed, [])[0])])
 }
 
@@ -119,6 +119,6 @@ test "adjacent new faults that take the same path are one range, whatever their 
   expect listed(parsed, start)
     == ["Ann 10.0.0.0-10.0.0.127 healthy", "Ann 10.0.0.128-10.0.0.255 healthy"]
 
-  tracer = Tracer.new(parsed, [Link { one_end: 0, other_end: 1 }], :ipv4)
+  tracer = Tracer.new(parsed, [Link { one_end: 0, other_end: 1 }])
   expect listed(parsed, [new_faults(tracer, 0, start[0])]) == ["Ann 10.0.0.0-10.0.0.255 vanishes"]
 }

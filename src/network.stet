@@ -41,6 +41,11 @@ pub fn Network.has_link(self, a: TowerId, b: TowerId) -> Bool {
   @links.has(Link { one_end: a, other_end: b }) or @links.has(Link { one_end: b, other_end: a })
 }
 
+// The gateway that serves the family of this customer's block.
+pub fn Network.gateway_of(self, id: CustomerId) -> read Gateway {
+  @gateways[@customers[id].block.family]
+}
+
 // Every id stands for something, and traffic is only handed to a host at the host's own tower.
 pub spec fn Network.has_true_ids(self) -> Bool {
   (every link in @links {

@@ -32,15 +32,8 @@ pub fn try_each_link(
   claim rules.are_true_trials(network, down, result)
   claim every trial in result { rules.has_true_routes(network, down, notes_routes, trial) }
 
-  var ipv4 = Tracer.new(network, down, :ipv4, notes_routes)
-  var ipv6 = Tracer.new(network, down, :ipv6, notes_routes)
-  var needs = List<Set<Link>>()
-  for id, customer in network.customers {
-    needs.push(match customer.block.family {
-      :ipv4 => needed_links(ipv4, id, start[id])
-      :ipv6 => needed_links(ipv6, id, start[id])
-    })
-  }
+  var tracer = Tracer.new(network, down, notes_routes), needs = List<Set<Link>>()
+  for id, finding in start { needs.push(needed_links(tracer, id, finding)) }
 
   var trials = List<Trial>()
   links = working_links(network, down)
@@ -50,10 +43,8 @@ pub fn try_each_link(
       rules.lists_hurt(network, down, trial.link, network.customers.size, trial.hurt)
     }
 
-    lost = down + [link]
-    ipv4.set_down(lost)
-    ipv6.set_down(lost)
-    trials.push(Trial { link, hurt: find_hurt(ipv4, ipv6, down, link, start, needs) })
+    tracer.set_down(down + [link])
+    trials.push(Trial { link, hurt: find_hurt(tracer, down, link, start, needs) })
   }
 
   // The sort is stable, so ties stay in the order written.
@@ -94,9 +85,8 @@ fn working_links(network: Network, down: [Link]) -> List<Link> {
 // addresses. Losing any other link takes away only routes that they don't use, so it can't hurt
 // them.
 fn needed_links(tracer: Tracer, id: CustomerId, start: Finding) -> Set<Link> {
+  proved require tracer.network.is_traceable()
   proved require audit_rules.is_sound(tracer.network, tracer.down, id, start)
-  proved require tracer.network.is_traceable(),
-    tracer.network.customers[id].block.family == tracer.family
   claim has_needs(tracer.network, tracer.down, id, result)
 
   var links = Set<Link>()
@@ -109,7 +99,7 @@ fn needed_links(tracer: Tracer, id: CustomerId, start: Finding) -> Set<Link> {
   }
 
   from = tracer.network.customers[id].tower
-  listed = tracer.network.gateways[tracer.family].addresses
+  listed = tracer.network.gateway_of(id).addresses
   for index, address in listed {
     invariant every range in start.ranges {
       if range.verdict == :healthy { has_hops(links, range.outward) }
@@ -119,7 +109,7 @@ fn needed_links(tracer: Tracer, id: CustomerId, start: Finding) -> Set<Link> {
       has_reply_hops(tracer.network, tracer.down, from, listed[i], links)
     }
 
-    add_hops(edit links, tracer.trace(from, address.position).trail)
+    add_hops(edit links, tracer.trace(from, address.family, address.position).trail)
   }
 
   prove every link: Link {
@@ -149,43 +139,38 @@ fn link_between(a: TowerId, b: TowerId) -> Link {
   Link { one_end: min(a, b), other_end: max(a, b) }
 }
 
-// `start` and `needs` are about the network with `down` down, and the tracers have lost `link` too.
+// `start` and `needs` are about the network with `down` down, and the tracer has lost `link` too.
 fn find_hurt(
-  ipv4: Tracer,
-  ipv6: Tracer,
+  tracer: Tracer,
   down: [Link],
   link: Link,
   start: [Finding],
   needs: [Set<Link>],
 ) -> List<Hurt> {
-  proved require are_tracers_of(ipv4.network, ipv4, ipv6), ipv4.network.is_traceable()
-  proved require ipv4.down == down + [link], ipv6.down == ipv4.down
-  proved require ipv6.notes_routes == ipv4.notes_routes
-  proved require start.size == ipv4.network.customers.size, needs.size == start.size
+  proved require tracer.network.is_traceable(), tracer.down == down + [link]
+  proved require start.size == tracer.network.customers.size, needs.size == start.size
   proved require every id, finding in start {
-    audit_rules.is_sound(ipv4.network, down, id, finding)
+    audit_rules.is_sound(tracer.network, down, id, finding)
   }
 
-  proved require every id, links in needs { has_needs(ipv4.network, down, id, links) }
-  claim rules.lists_hurt(ipv4.network, down, link, start.size, result)
-  claim rules.has_true_routes(ipv4.network, down, ipv4.notes_routes, Trial { link, hurt: result })
+  proved require every id, links in needs { has_needs(tracer.network, down, id, links) }
+  claim rules.lists_hurt(tracer.network, down, link, start.size, result)
+  claim rules.has_true_routes(tracer.network, down, tracer.notes_routes, Trial {
+    link,
+    hurt: result,
+  })
 
-  network = ipv4.network
-  var islands = join_towers(network, ipv4.down), hurt = List<Hurt>()
+  network = tracer.network
+  var islands = join_towers(network, tracer.down), hurt = List<Hurt>()
   for id, customer in network.customers {
     invariant rules.lists_hurt(network, down, link, id, hurt)
-    invariant rules.has_true_routes(network, down, ipv4.notes_routes, Trial { link, hurt })
+    invariant rules.has_true_routes(network, down, tracer.notes_routes, Trial { link, hurt })
 
     if not needs[id].has(link_between(link.one_end, link.other_end)) { continue }
-    faults = match customer.block.family {
-      :ipv4 => audit.new_faults(ipv4, id, start[id])
-      :ipv6 => audit.new_faults(ipv6, id, start[id])
-    }
-
+    faults = audit.new_faults(tracer, id, start[id])
     proof new_faults_are_hurt(network, down, link, id, start[id], faults)
     if faults.ranges.is_empty() { continue }
-    gateway = network.gateways[customer.block.family]
-    is_cut_off = islands.find(customer.tower) != islands.find(gateway.tower)
+    is_cut_off = islands.find(customer.tower) != islands.find(network.gateway_of(id).tower)
     hurt.push(Hurt { customer: id, harm: if is_cut_off { :cut_off } else { :faults(faults) } })
   }
 
@@ -202,13 +187,6 @@ fn join_towers(network: Network, down: [Link]) -> UnionFind {
   }
 
   islands
-}
-
-spec fn are_tracers_of(network: Network, ipv4: Tracer, ipv6: Tracer) -> Bool {
-  identical(ipv4.network, network)
-    and identical(ipv6.network, network)
-    and ipv4.family == :ipv4
-    and ipv6.family == :ipv6
 }
 
 // Every link that would hurt the block is among these.

@@ -15,16 +15,30 @@ pub data Trail { towers: List<TowerId>, ending: Ending }
 // routes, `routes` has the one that's chosen at each tower that passes the traffic on.
 pub data Traced { trail: Trail, routes: List<RouteId>, last: Position }
 
-// The tables that the towers use for one family of addresses while the links in `down` are down.
+// One tower's table for each family of addresses.
+data Tables { ipv4: PrefixTable, ipv6: PrefixTable }
+
+fn Tables.of(self, family: Family) -> read PrefixTable {
+  match family {
+    :ipv4 => @ipv4
+    :ipv6 => @ipv6
+  }
+}
+
+// The tables that the towers use while the links in `down` are down.
 pub type Tracer {
   pub readonly network: Network,
   pub readonly down: List<Link>,
-  pub readonly family: Family,
   pub readonly notes_routes: Bool,
-  tables: List<PrefixTable>,
+  tables: List<Tables>,
 }
   claim @tables.size == @network.towers.size
-  claim every tower, table in @tables { is_table_of(@network, @down, tower, @family, table) }
+  claim every tower, tables in @tables { are_tables_of(@network, @down, tower, tables) }
+
+spec fn are_tables_of(network: Network, down: [Link], tower: TowerId, tables: Tables) -> Bool {
+  is_table_of(network, down, tower, :ipv4, tables.ipv4)
+    and is_table_of(network, down, tower, :ipv6, tables.ipv6)
+}
 
 spec fn is_table_of(
   network: Network,
@@ -41,35 +55,37 @@ spec fn is_table_of(
     }
 }
 
-pub fn Tracer.new(
-  network: Network,
-  down: [Link],
-  family: Family,
-  notes_routes: Bool = false,
-) -> Tracer {
-  claim identical(result.network, network), result.down == down, result.family == family
-  claim result.notes_routes == notes_routes
+pub fn Tracer.new(network: Network, down: [Link], notes_routes: Bool = false) -> Tracer {
+  claim identical(result.network, network), result.down == down, result.notes_routes == notes_routes
 
-  var tables = List<PrefixTable>()
-  for id in 0..network.towers.size { tables.push(table_of(network, down, id, family)) }
+  var tables = List<Tables>()
+  for id in 0..network.towers.size { tables.push(tables_of(network, down, id)) }
 
-  Tracer { network, down, family, notes_routes, tables }
+  Tracer { network, down, notes_routes, tables }
 }
 
 // A tower knows only of its own links, so this rebuilds just the tables at the ends of those that
 // go down or come back up.
 pub fn Tracer.set_down(edit self, down: [Link]) {
-  claim identical(@network, old @network), @down == down, @family == old @family
-  claim @notes_routes == old @notes_routes
+  claim identical(@network, old @network), @down == down, @notes_routes == old @notes_routes
 
   changed = down.filter(link => not @down.has(link)) + @down.filter(link => not down.has(link))
   for id in 0..@tables.size {
     if changed.any(link => link.one_end == id or link.other_end == id) {
-      @tables[id] = table_of(@network, down, id, @family)
+      @tables[id] = tables_of(@network, down, id)
     }
   }
 
   @down = down
+}
+
+fn tables_of(network: Network, down: [Link], tower: TowerId) -> Tables {
+  claim are_tables_of(network, down, tower, result)
+
+  Tables {
+    ipv4: table_of(network, down, tower, :ipv4),
+    ipv6: table_of(network, down, tower, :ipv6),
+  }
 }
 
 fn table_of(network: Network, down: [Link], tower: TowerId, family: Family) -> PrefixTable {
@@ -90,14 +106,14 @@ fn works(network: Network, down: [Link], tower: TowerId, route: Route) -> Bool {
 // The tower treats every address from the one asked about through `last` this way.
 data Hop { route: RouteId?, target: Target?, last: Position }
 
-fn Tracer.next_hop(self, tower: TowerId, position: Position) -> Hop {
+fn Tracer.next_hop(self, tower: TowerId, family: Family, position: Position) -> Hop {
   claim tower < @tables.size, position <= result.last
   claim if result.target is some(:neighbor(next)) { rules.is_up(@network, @down, tower, next) }
   claim every other: Position {
     if position <= other <= result.last {
-      rules.sends(@network, @down, tower, @family, other, result.target)
+      rules.sends(@network, @down, tower, family, other, result.target)
         and if result.route is some(route) {
-          rules.chooses(@network, @down, tower, @family, other, route)
+          rules.chooses(@network, @down, tower, family, other, route)
         }
     }
   }
@@ -106,17 +122,19 @@ fn Tracer.next_hop(self, tower: TowerId, position: Position) -> Hop {
     result.route is some(route) and rules.leads_to(@network, tower, route, next)
   }
 
-  table = @tables[tower]
+  table = @tables[tower].of(family)
   found = table.find(position)
   target = found.winner.map(index => table.routes[index].target)
   Hop { route: found.winner, target, last: found.last }
 }
 
-pub fn Tracer.trace(self, from: TowerId, position: Position) -> Traced {
+pub fn Tracer.trace(self, from: TowerId, family: Family, position: Position) -> Traced {
+  proved require @network.has_true_ids(), from < @network.towers.size
+  claim never panics
   claim position <= result.last
   claim every other: Position {
     if position <= other <= result.last {
-      rules.follows(@network, @down, from, @family, other, result.trail)
+      rules.follows(@network, @down, from, family, other, result.trail)
     }
   }
 
@@ -124,7 +142,7 @@ pub fn Tracer.trace(self, from: TowerId, position: Position) -> Traced {
   claim if not @notes_routes { result.routes.size == 0 }
   claim every other: Position {
     if @notes_routes and position <= other <= result.last {
-      rules.are_routes_along(@network, @down, @family, other, result.trail, result.routes)
+      rules.are_routes_along(@network, @down, family, other, result.trail, result.routes)
     }
   }
 
@@ -134,12 +152,12 @@ pub fn Tracer.trace(self, from: TowerId, position: Position) -> Traced {
 
     // No tower is passed twice, so the walk runs out of them.
     invariant towers.all_distinct(tower => tower), towers.size <= @tables.size + 1
-    invariant every i in 0..towers.size - 1 { towers[i] < @tables.size }
+    invariant every tower in towers { tower < @tables.size }
     invariant towers.size > 0, towers[0] == from, position <= last
     invariant every other: Position {
       if position <= other <= last {
         every i in 1..towers.size {
-          rules.sends(@network, @down, towers[i - 1], @family, other, :neighbor(towers[i]))
+          rules.sends(@network, @down, towers[i - 1], family, other, :neighbor(towers[i]))
         }
       }
     }
@@ -149,12 +167,12 @@ pub fn Tracer.trace(self, from: TowerId, position: Position) -> Traced {
     invariant every other: Position {
       if position <= other <= last {
         every i, route in routes {
-          rules.chooses(@network, @down, towers[i], @family, other, route)
+          rules.chooses(@network, @down, towers[i], family, other, route)
         }
       }
     }
 
-    hop = @next_hop(towers[towers.size - 1], position)
+    hop = @next_hop(towers[towers.size - 1], family, position)
     proof pigeonhole_in_range(towers, tower => tower, 0, @tables.size)
     last = min(last, hop.last)
     if @notes_routes and hop.target is some(:neighbor(_)) and hop.route is some(route) {

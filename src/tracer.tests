@@ -21,8 +21,8 @@ const triangle = """
 
 fn traced(text: Str, down: [Link] = [], notes_routes: Bool = false) -> Traced {
   address = addresses.parse_address(text) else panic("it's valid")
-  Tracer.new(parser.parse(triangle).network, down, address.family, notes_routes)
-    .trace(0, address.position)
+  Tracer.new(parser.parse(triangle).network, down, notes_routes)
+    .trace(0, address.family, address.position)
 }
 
 test "traffic is delivered, loops or runs out of routes" {
@@ -74,13 +74,14 @@ test "with a link down, the route that's noted is the backup" {
 test "a tracer whose links go down and come back traces like a new one" (masks: List<u8>) {
   triangle_network = parser.parse(triangle).network
   address = addresses.parse_address("10.0.0.7") else panic("it's valid")
-  var tracer = Tracer.new(triangle_network, [], :ipv4)
+  var tracer = Tracer.new(triangle_network, [])
   for mask in masks {
     down = triangle_network.links.keys().filter(link => ((mask >> link.one_end) & 1) == 1)
     tracer.set_down(down)
-    fresh = Tracer.new(triangle_network, down, :ipv4)
+    fresh = Tracer.new(triangle_network, down)
     for from in 0..triangle_network.towers.size {
-      expect tracer.trace(from, address.position) == fresh.trace(from, address.position)
+      expect tracer.trace(from, :ipv4, address.position)
+        == fresh.trace(from, :ipv4, address.position)
     }
   }
 }

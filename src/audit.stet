@@ -53,120 +53,19 @@ fn audit_customer(tracer: Tracer, id: CustomerId) -> Finding {
   claim rules.is_sound(tracer.network, tracer.down, id, result)
   claim routing_rules.has_true_routes(tracer.network, tracer.down, id, tracer.notes_routes, result)
 
-  customer = tracer.network.customers[id]
-  gateway = tracer.network.gateway_of(id)
-  back = deciding_reply(tracer, customer.tower, gateway.addresses)
-  ranges = divide(tracer, id, back.trail, customer.block.first, customer.block.last)
-  Finding { ranges, back }
+  block = tracer.network.customers[id].block
+  var finding = Finding { ranges: [], back: deciding_reply(tracer, id) }
+  divide(edit finding, tracer, id, block.first, block.last)
+  finding
 }
 
-// Traces again the addresses that were healthy in `start`, and keeps those that no longer are.
-pub fn new_faults(tracer: Tracer, id: CustomerId, start: Finding) -> Finding {
+// Returns the first of the customer's replies that fails, or the first of all if every one arrives.
+pub fn deciding_reply(tracer: Tracer, id: CustomerId) -> Reply {
   proved require tracer.network.is_traceable(), id < tracer.network.customers.size
-  proved require routing_rules.are_widest(start.ranges)
-  claim are_new_faults(tracer.network, tracer.down, id, start, result)
-  claim routing_rules.has_true_routes(tracer.network, tracer.down, id, tracer.notes_routes, result)
+  claim rules.is_traced(tracer, id, Finding { ranges: [], back: result })
 
-  gateway = tracer.network.gateway_of(id)
-  back = deciding_reply(tracer, tracer.network.customers[id].tower, gateway.addresses)
-  var ranges = List<Range>()
-  for index, was in start.ranges {
-    invariant every range in ranges {
-      range.verdict != :healthy and is_traced(tracer, id, back.trail, range)
-    }
-
-    invariant routing_rules.are_widest_with_gaps(ranges)
-    invariant if ranges.last() is some(previous) {
-      index > 0 and previous.last <= start.ranges[index - 1].last
-    }
-
-    invariant every position: Position {
-      routing_rules.times_covered(ranges, position)
-        == if routing_rules.is_healthy(tracer.network, tracer.down, id, position) {
-          0
-        } else {
-          routing_rules.times_called_healthy(start.ranges[..index], position)
-        }
-    }
-
-    if was.verdict != :healthy { continue }
-    pieces = divide(tracer, id, back.trail, was.first, was.last)
-    proof rules.verdicts_are_exact(tracer.network, tracer.down, id, Finding {
-      ranges: pieces,
-      back,
-    })
-
-    spec earlier = ranges
-    for at, piece in pieces {
-      invariant every range in ranges {
-        range.verdict != :healthy and is_traced(tracer, id, back.trail, range)
-      }
-
-      invariant routing_rules.are_widest_with_gaps(ranges)
-      invariant if ranges.last() is some(previous) {
-        if at == 0 { previous.last < was.first } else { previous.last <= pieces[at - 1].last }
-      }
-
-      invariant every position: Position {
-        routing_rules.times_covered(ranges, position)
-          == routing_rules.times_covered(earlier, position)
-            + if routing_rules.is_healthy(tracer.network, tracer.down, id, position) {
-              0
-            } else {
-              routing_rules.times_covered(pieces[..at], position)
-            }
-      }
-
-      if piece.verdict != :healthy { add_range(edit ranges, piece) }
-    }
-  }
-
-  Finding { ranges, back }
-}
-
-// The ranges cover just the addresses that `start` calls healthy and that the rules no longer do.
-pub spec fn are_new_faults(
-  network: Network,
-  down: [Link],
-  id: CustomerId,
-  start: Finding,
-  faults: Finding,
-) -> Bool {
-  rules.is_truly_judged(network, down, id, faults)
-    and routing_rules.are_widest_with_gaps(faults.ranges)
-    and every position: Position {
-      routing_rules.times_covered(faults.ranges, position)
-        == if routing_rules.is_healthy(network, down, id, position) {
-          0
-        } else {
-          routing_rules.times_called_healthy(start.ranges, position)
-        }
-    }
-}
-
-// Every address in the range takes its outward trail, which stays on the air and decides its
-// verdict. Any routes that it has are theirs too.
-spec fn is_traced(tracer: Tracer, id: CustomerId, back: Trail, range: Range) -> Bool {
-  customer = tracer.network.customers.get(id) else return false
-  family = customer.block.family
-  gateway = tracer.network.gateways.get(family) else return false
-  routing_rules.is_uniform(tracer.network, tracer.down, gateway.tower, family, range)
-    and routing_rules.stays_on_air(tracer.network, tracer.down, range.outward)
-    and range.verdict == judge(id, range.outward, back)
-    and routing_rules.has_outward_routes(
-      tracer.network, tracer.down, family, tracer.notes_routes, range,
-    )
-}
-
-// Returns the first reply that fails, or the first of all if every one arrives.
-fn deciding_reply(tracer: Tracer, from: TowerId, listed: GatewayAddresses) -> Reply {
-  proved require tracer.network.has_true_ids(), from < tracer.network.towers.size
-  claim routing_rules.is_deciding_reply(tracer.network, tracer.down, from, listed, result)
-  claim routing_rules.stays_on_air(tracer.network, tracer.down, result.trail)
-  claim routing_rules.has_reply_routes(
-    tracer.network, tracer.down, listed, tracer.notes_routes, result,
-  )
-
+  from = tracer.network.customers[id].tower
+  listed = tracer.network.gateway_of(id).addresses
   first = trace_reply(tracer, from, listed, 0)
   if first.trail.ending != :delivered(:gateway) { return first }
   for to in 1..listed.size {
@@ -188,41 +87,36 @@ fn trace_reply(tracer: Tracer, from: TowerId, listed: GatewayAddresses, to: Size
   Reply { to, trail: traced.trail, routes: traced.routes }
 }
 
-// Each trace says how far its trail holds, so the next one starts just past that. The work depends
-// on the number of routes, and not on the size of the block.
-fn divide(
+// Adds ranges for the addresses from `first` through `last`, which come after any that the finding
+// has. Each trace says how far its trail holds, so the next one starts just past that. The work
+// depends on the number of routes, and not on the size of the block.
+pub fn divide(
+  edit finding: Finding,
   tracer: Tracer,
   id: CustomerId,
-  back: Trail,
   first: Position,
   last: Position,
-) -> List<Range> {
-  proved require tracer.network.is_traceable(), id < tracer.network.customers.size
-  proved require first <= last
-  claim routing_rules.covers_once(result, first, last), routing_rules.are_widest(result)
-  claim result.size > 0 and result[0].first == first and result[result.size - 1].last == last
-  claim every range in result { is_traced(tracer, id, back, range) }
+) {
+  proved require tracer.network.is_traceable(), rules.is_traced(tracer, id, finding), first <= last
+  proved require if finding.ranges.last() is some(previous) { previous.last < first }
+  claim rules.is_traced(tracer, id, finding)
+  claim rules.adds_once(old finding.ranges, finding.ranges, first, last)
 
   from = tracer.network.gateway_of(id).tower
   family = tracer.network.customers[id].block.family
-  var ranges = List<Range>(), next = first
+  var next = first
   loop {
     decreases last - next
-    invariant first <= next <= last, routing_rules.are_widest(ranges)
-    invariant if ranges.last() is some(previous) { previous.last + 1 == next }
-    invariant every position: Position {
-      routing_rules.times_covered(ranges, position) == if first <= position < next { 1 } else { 0 }
-    }
-
-    invariant if ranges.is_empty() { next == first } else { ranges[0].first == first }
-    invariant every range in ranges { is_traced(tracer, id, back, range) }
+    invariant first <= next <= last, rules.is_traced(tracer, id, finding)
+    invariant rules.adds_once(old finding.ranges, finding.ranges, first, next - 1)
 
     traced = tracer.trace(from, family, next)
     end = min(traced.last, last)
-    verdict = judge(id, traced.trail, back)
+    verdict = judge(id, traced.trail, finding.back.trail)
     routes: List<RouteId> = if verdict == :healthy { [] } else { traced.routes }
-    add_range(edit ranges, Range { first: next, last: end, outward: traced.trail, routes, verdict })
-    if end == last { return ranges }
+    range = Range { first: next, last: end, outward: traced.trail, routes, verdict }
+    add_range(edit finding.ranges, range)
+    if end == last { return }
     next = end + 1
   }
 }

@@ -1,31 +1,9 @@
-import ./parser
-
-// Semicolons stand for line breaks.
-fn hub_and_spoke(hub: Str, spoke: Str) -> Network {
-  text = "link hub spoke;tower hub;gateway 192.0.2.1;gateway 2001:db8::1;{hub};tower spoke;{spoke}"
-  parser.parse(text.replace(";", "\n")).network
-}
+import ./helpers { ann, hub_and_spoke, listed }
 
 fn verdicts(hub: Str, spoke: Str, notes_routes: Bool = false) -> List<Text> {
   parsed = hub_and_spoke(hub, spoke)
   listed(parsed, audit(parsed, [], notes_routes))
 }
-
-fn listed(parsed: Network, findings: [Finding]) -> List<Text> {
-  var lines = List<Text>()
-  for id, finding in findings {
-    customer = parsed.customers[id]
-    for range in finding.ranges {
-      first = addresses.format_address(customer.block.family, range.first)
-      last = addresses.format_address(customer.block.family, range.last)
-      lines.push("{customer.name} {first}-{last} {range.verdict.name}")
-    }
-  }
-
-  lines
-}
-
-const ann = "customer 10.0.0.0/24 Ann;route 0.0.0.0/0 via hub"
 
 test "routes that lead the same way make one range" {
   expect verdicts("route 10.0.0.0/25 via spoke;route 10.0.0.128/25 via spoke", ann)
@@ -86,39 +64,4 @@ test "a block can be the whole IPv6 space" {
     "Cy 2001:db8::1-2001:db8::1 vanishes",
     "Cy 2001:db8::2-ffff:ffff:ffff:ffff:ffff:ffff:ffff:ffff healthy",
   ]
-}
-
-// What goes wrong for Ann, at the spoke, when its link to the hub is lost. There's also a way
-// round.
-fn lost_with_link(hub: Str, ridge: Str) -> List<Text> {
-  way_round = "route 0.0.0.0/0 via ridge;tower ridge;link hub ridge;link ridge spoke"
-  parsed = hub_and_spoke(hub, "{ann};{way_round};route 192.0.2.1/32 via hub;{ridge}")
-  tracer = Tracer.new(parsed, [Link { one_end: 0, other_end: 1 }])
-  listed(parsed, [new_faults(tracer, 0, audit(parsed, [])[0])])
-}
-
-test "addresses that a backup saves aren't new faults" {
-  hub = "route 10.0.0.0/24 via spoke;route 10.0.0.0/24 via ridge"
-  expect lost_with_link(hub, "route 10.0.0.0/24 via spoke").is_empty()
-  expect lost_with_link(hub, "route 10.0.0.64/26 via spoke")
-    == ["Ann 10.0.0.0-10.0.0.63 vanishes", "Ann 10.0.0.128-10.0.0.255 vanishes"]
-}
-
-test "an address that was already faulty parts two new faults that take the same path" {
-  expect lost_with_link("route 10.0.0.0/26 via spoke;route 10.0.0.128/25 via spoke", "")
-    == ["Ann 10.0.0.0-10.0.0.63 vanishes", "Ann 10.0.0.128-10.0.0.255 vanishes"]
-}
-
-test "adjacent new faults that take the same path are one range, whatever their paths were" {
-  split = "route 10.0.0.0/25 via far;route 10.0.0.128/25 via ridge"
-  ridge = "tower ridge;link ridge spoke;link ridge far;route 10.0.0.0/24 via far"
-  far = "tower far;link far spoke;customer 10.0.0.0/24 Ann;route 0.0.0.0/0 via spoke"
-  parsed =
-    hub_and_spoke("route 10.0.0.0/24 via spoke", "{split};route 192.0.2.1/32 via hub;{ridge};{far}")
-  start = audit(parsed, [])
-  expect listed(parsed, start)
-    == ["Ann 10.0.0.0-10.0.0.127 healthy", "Ann 10.0.0.128-10.0.0.255 healthy"]
-
-  tracer = Tracer.new(parsed, [Link { one_end: 0, other_end: 1 }])
-  expect listed(parsed, [new_faults(tracer, 0, start[0])]) == ["Ann 10.0.0.0-10.0.0.255 vanishes"]
 }

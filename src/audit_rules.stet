@@ -5,7 +5,7 @@ import ./addresses { Address, Position }
 import ./audit { Finding, Range, Reply }
 import ./network { CustomerId, Link, Network }
 import ./routing_rules
-import ./tracer { Trail }
+import ./tracer { Tracer, Trail }
 
 // The ranges cover the customer's block once, are as wide as they can be, and are truly judged.
 pub spec fn is_sound(network: Network, down: [Link], id: CustomerId, finding: Finding) -> Bool {
@@ -33,6 +33,27 @@ pub spec fn is_truly_judged(
         and (range.verdict == :healthy)
           == routing_rules.both_arrive(id, range.outward, finding.back.trail)
         and routing_rules.deserves(id, range.outward, finding.back.trail, range.verdict)
+    }
+}
+
+// The finding is true with the tracer's links down, though it may cover only parts of the block.
+pub spec fn is_traced(tracer: Tracer, id: CustomerId, finding: Finding) -> Bool {
+  is_truly_judged(tracer.network, tracer.down, id, finding)
+    and routing_rules.has_true_routes(tracer.network, tracer.down, id, tracer.notes_routes, finding)
+    and routing_rules.are_widest_with_gaps(finding.ranges)
+}
+
+// `after` covers what `before` does, and then each address from `first` through `last` once. Those
+// may be none, and there's no gap among them.
+pub spec fn adds_once(before: [Range], after: [Range], first: Int, last: Int) -> Bool {
+  if last < first { return after == before }
+  after.last() is some(range)
+    and range.last == last
+    and (if before.size == 0 { routing_rules.are_widest(after) })
+    and every position: Position {
+      routing_rules.times_covered(after, position)
+        == routing_rules.times_covered(before, position)
+          + if first <= position <= last { 1 } else { 0 }
     }
 }
 

@@ -2,7 +2,7 @@
 // code that it judges. `down` has the links that are down at the start.
 
 import ./addresses { Family, Position }
-import ./audit { Finding }
+import ./audit { Finding, Range }
 import ./audit_rules
 import ./network { CustomerId, Link, Network, Target, TowerId }
 import ./outages { Hurt, Trial }
@@ -42,6 +42,27 @@ pub spec fn are_true_faults(
   })
     and routing_rules.are_widest_with_gaps(faults.ranges)
     and audit_rules.is_truly_judged(network, down + [link], id, faults)
+}
+
+// The ranges cover just the addresses that `start` calls healthy and that the rules no longer do.
+// Here `down` has the link that's tried too.
+pub spec fn are_new_faults(
+  network: Network,
+  down: [Link],
+  id: CustomerId,
+  start: Finding,
+  faults: Finding,
+) -> Bool {
+  audit_rules.is_truly_judged(network, down, id, faults)
+    and routing_rules.are_widest_with_gaps(faults.ranges)
+    and every position: Position {
+      routing_rules.times_covered(faults.ranges, position)
+        == if is_healthy(network, down, id, position) {
+          0
+        } else {
+          routing_rules.times_called_healthy(start.ranges, position)
+        }
+    }
 }
 
 pub spec fn is_true_hurt(network: Network, down: [Link], link: Link, hurt: Hurt) -> Bool {
@@ -264,4 +285,37 @@ pub proof fn still_follows(
   require follows(network, down, from, family, position, trail), trail.ending is :delivered(_)
   require every i in 1..trail.towers.size { not joins(link, trail.towers[i - 1], trail.towers[i]) }
   claim follows(network, down + [link], from, family, position, trail)
+}
+
+spec fn faulty(ranges: [Range]) -> [Range] { ranges.filter(range => range.verdict != :healthy) }
+
+// Leaving out the healthy ranges leaves out just the healthy addresses.
+pub proof fn faults_cover_the_unhealthy(
+  network: Network,
+  down: [Link],
+  id: CustomerId,
+  finding: Finding,
+) {
+  require audit_rules.is_truly_judged(network, down, id, finding)
+  claim every position: Position {
+    routing_rules.times_covered(faulty(finding.ranges), position)
+      == if is_healthy(network, down, id, position) {
+        0
+      } else {
+        routing_rules.times_covered(finding.ranges, position)
+      }
+  } by {
+    audit_rules.verdicts_are_exact(network, down, id, finding)
+  }
+}
+
+// A healthy range that's left out leaves a gap, so no two faulty ones come to touch.
+pub proof fn faults_are_widest(ranges: [Range]) {
+  require routing_rules.are_widest_with_gaps(ranges)
+  claim routing_rules.are_widest_with_gaps(faulty(ranges))
+  claim if faulty(ranges).last() is some(fault) and ranges.last() is some(range) {
+    fault == range or fault.last < range.first
+  }
+
+  if ranges.size > 0 { faults_are_widest(ranges[..ranges.size - 1]) }
 }

@@ -167,7 +167,7 @@ fn find_hurt(
     invariant rules.has_true_routes(network, down, tracer.notes_routes, Trial { link, hurt })
 
     if not needs[id].has(link_between(link.one_end, link.other_end)) { continue }
-    faults = audit.new_faults(tracer, id, start[id])
+    faults = new_faults(tracer, id, start[id])
     proof new_faults_are_hurt(network, down, link, id, start[id], faults)
     if faults.ranges.is_empty() { continue }
     is_cut_off = islands.find(customer.tower) != islands.find(network.gateway_of(id).tower)
@@ -175,6 +175,33 @@ fn find_hurt(
   }
 
   hurt
+}
+
+// Traces again the addresses that were healthy in `start`, and keeps those that no longer are.
+fn new_faults(tracer: Tracer, id: CustomerId, start: Finding) -> Finding {
+  proved require tracer.network.is_traceable(), id < tracer.network.customers.size
+  proved require routing_rules.are_widest(start.ranges)
+  claim rules.are_new_faults(tracer.network, tracer.down, id, start, result)
+  claim routing_rules.has_true_routes(tracer.network, tracer.down, id, tracer.notes_routes, result)
+
+  var now = Finding { ranges: [], back: audit.deciding_reply(tracer, id) }
+  for index, was in start.ranges {
+    invariant audit_rules.is_traced(tracer, id, now)
+    invariant if now.ranges.last() is some(previous) {
+      index > 0 and previous.last <= start.ranges[index - 1].last
+    }
+
+    invariant every position: Position {
+      routing_rules.times_covered(now.ranges, position)
+        == routing_rules.times_called_healthy(start.ranges[..index], position)
+    }
+
+    if was.verdict == :healthy { audit.divide(edit now, tracer, id, was.first, was.last) }
+  }
+
+  proof rules.faults_cover_the_unhealthy(tracer.network, tracer.down, id, now)
+  proof rules.faults_are_widest(now.ranges)
+  Finding { ranges: now.ranges.filter(range => range.verdict != :healthy), back: take now.back }
 }
 
 // Two towers are in one set if a chain of working links joins them.
@@ -301,7 +328,7 @@ proof fn new_faults_are_hurt(
   faults: Finding,
 ) {
   require audit_rules.is_sound(network, down, id, start)
-  require audit.are_new_faults(network, down + [link], id, start, faults)
+  require rules.are_new_faults(network, down + [link], id, start, faults)
   claim rules.are_true_faults(network, down, link, id, faults)
   claim rules.hurts_block(network, down, link, id) == (faults.ranges.size > 0)
 

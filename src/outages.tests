@@ -1,3 +1,4 @@
+import ./helpers { ann, hub_and_spoke, listed }
 import ./parser
 
 // A line for each link tried, with the customers that it hurts. Semicolons stand for line breaks.
@@ -51,4 +52,39 @@ test "a link that only the reply to an outside address crosses is harmful" {
   ridge = "tower ridge;route 0.0.0.0/0 via hub"
   expect outcomes("link hub mast;link mast ridge;link ridge hub;{hub};{mast};{ridge}")
     == ["hub,mast: Ann", "mast,ridge: Ann", "ridge,hub: Ann"]
+}
+
+// What goes wrong for Ann, at the spoke, when its link to the hub is lost. There's also a way
+// round.
+fn lost_with_link(hub: Str, ridge: Str) -> List<Text> {
+  way_round = "route 0.0.0.0/0 via ridge;tower ridge;link hub ridge;link ridge spoke"
+  parsed = hub_and_spoke(hub, "{ann};{way_round};route 192.0.2.1/32 via hub;{ridge}")
+  tracer = Tracer.new(parsed, [Link { one_end: 0, other_end: 1 }])
+  listed(parsed, [new_faults(tracer, 0, audit.audit(parsed, [])[0])])
+}
+
+test "addresses that a backup saves aren't new faults" {
+  hub = "route 10.0.0.0/24 via spoke;route 10.0.0.0/24 via ridge"
+  expect lost_with_link(hub, "route 10.0.0.0/24 via spoke").is_empty()
+  expect lost_with_link(hub, "route 10.0.0.64/26 via spoke")
+    == ["Ann 10.0.0.0-10.0.0.63 vanishes", "Ann 10.0.0.128-10.0.0.255 vanishes"]
+}
+
+test "an address that was already faulty parts two new faults that take the same path" {
+  expect lost_with_link("route 10.0.0.0/26 via spoke;route 10.0.0.128/25 via spoke", "")
+    == ["Ann 10.0.0.0-10.0.0.63 vanishes", "Ann 10.0.0.128-10.0.0.255 vanishes"]
+}
+
+test "adjacent new faults that take the same path are one range, whatever their paths were" {
+  split = "route 10.0.0.0/25 via far;route 10.0.0.128/25 via ridge"
+  ridge = "tower ridge;link ridge spoke;link ridge far;route 10.0.0.0/24 via far"
+  far = "tower far;link far spoke;customer 10.0.0.0/24 Ann;route 0.0.0.0/0 via spoke"
+  parsed =
+    hub_and_spoke("route 10.0.0.0/24 via spoke", "{split};route 192.0.2.1/32 via hub;{ridge};{far}")
+  start = audit.audit(parsed, [])
+  expect listed(parsed, start)
+    == ["Ann 10.0.0.0-10.0.0.127 healthy", "Ann 10.0.0.128-10.0.0.255 healthy"]
+
+  tracer = Tracer.new(parsed, [Link { one_end: 0, other_end: 1 }])
+  expect listed(parsed, [new_faults(tracer, 0, start[0])]) == ["Ann 10.0.0.0-10.0.0.255 vanishes"]
 }

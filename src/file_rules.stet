@@ -145,15 +145,22 @@ pub spec fn has_routes(towers: [Tower], lines: [Statement], at: Int) -> Bool {
 }
 
 pub spec fn is_link_of(towers: [Tower], line: Statement, link: Link) -> Bool {
-  line is :link(a, b) and is_named(towers, link.one_end, a) and is_named(towers, link.other_end, b)
+  line is :link(a, b) and is_link_between(towers, link, a, b)
 }
 
-// All that this line says is in the network.
+spec fn is_link_between(towers: [Tower], link: Link, a: Str, b: Str) -> Bool {
+  is_named(towers, link.one_end, a) and is_named(towers, link.other_end, b)
+}
+
+// All that this line says is in the network. An earlier line may have given a link the other way
+// round.
 pub spec fn has_line(network: Network, lines: [Statement], at: Int) -> Bool {
   0 <= at < lines.size and match lines[at] {
     :blank => true
     :tower(name) => is_named(network.towers, towers_before(lines, at), name)
-    :link(_, _) => any link in network.links { is_link_of(network.towers, lines[at], link) }
+    :link(a, b) => any link in network.links {
+      is_link_between(network.towers, link, a, b) or is_link_between(network.towers, link, b, a)
+    }
     :route(_, _, _) => has_routes(network.towers, lines, at)
     :customer(_, written, name) => has_routes(network.towers, lines, at)
       and network.customers.get(customers_before(lines, at)) is some(customer)

@@ -61,7 +61,7 @@ fn find_link(network: Network, ends: Str) -> Link {
   [a, b] =
     ends.split(',').list()[..] else fail Failure.bad_input("--down: expected two towers, as in A,B")
   link = Link { one_end: find_tower(network, a), other_end: find_tower(network, b) }
-  if not network.has_link(link.one_end, link.other_end) {
+  if not network.has_link(link.pair()) {
     fail Failure.bad_input("--down: there's no link between {a} and {b}")
   }
 

@@ -17,10 +17,20 @@ pub data Route { prefix: Prefix, target: Target }
 // and gateway address at this tower, which competes with the rest.
 pub data Tower { name: Text, routes: List<Route> = [] }
 
-// A radio link works in both directions, so the order of its ends means nothing.
+// A radio link as someone wrote it. The order of its ends matters only when it's printed, so links
+// are compared by `pair`.
 pub data Link { one_end: TowerId, other_end: TowerId }
 
-pub fn Link.reversed(self) -> Link { Link { one_end: @other_end, other_end: @one_end } }
+// Two towers, which are the same pair whichever is named first.
+pub type TowerPair { low: TowerId, high: TowerId }
+
+pub fn TowerPair.new(a: TowerId, b: TowerId) -> TowerPair {
+  TowerPair { low: min(a, b), high: max(a, b) }
+}
+
+pub fn Link.pair(self) -> TowerPair { TowerPair(@one_end, @other_end) }
+
+pub fn TowerPair.is_among(self, links: [Link]) -> Bool { links.any(link => link.pair() == self) }
 
 pub data Customer { name: Text, block: Prefix, tower: TowerId }
 
@@ -30,16 +40,28 @@ pub type GatewayAddresses = List<Address> where it.size > 0
 // Where outward traffic starts, and the addresses that replies are sent to.
 pub data Gateway { tower: TowerId, addresses: GatewayAddresses }
 
-pub data Network {
-  towers: List<Tower> = [],
-  links: Set<Link> = Set(),
-  customers: List<Customer> = [],
-  gateways: Map<Family, Gateway> = Map(),
+// `links` has each link once, as it was first written, and `linked` is for looking one up.
+pub type Network {
+  pub towers: List<Tower>,
+  pub customers: List<Customer> = [],
+  pub gateways: Map<Family, Gateway> = Map(),
+  pub readonly links: List<Link> = [],
+  linked: Set<TowerPair> = Set(),
+}
+  claim @links.all_distinct(link => link.pair())
+  claim every pair: TowerPair {
+    @linked.has(pair) == any link in @links { link.pair() == pair }
+  }
+
+pub fn Network.new(take towers: List<Tower>) -> Network { Network { towers } }
+
+pub fn Network.add_link(edit self, link: Link) {
+  if @linked.has(link.pair()) { return }
+  @linked.add(link.pair())
+  @links.push(link)
 }
 
-pub fn Network.has_link(self, a: TowerId, b: TowerId) -> Bool {
-  @links.has(Link { one_end: a, other_end: b }) or @links.has(Link { one_end: b, other_end: a })
-}
+pub fn Network.has_link(self, pair: TowerPair) -> Bool { @linked.has(pair) }
 
 // The gateway that serves the family of this customer's block.
 pub fn Network.gateway_of(self, id: CustomerId) -> read Gateway {

@@ -207,7 +207,7 @@ proof fn survives_loss(
 ) {
   require are_true_trials(network, down, trials), every trial in trials { trial.hurt.size == 0 }
   require is_healthy(network, down, id, position), holds(network.customers[id].block, position)
-  require network.has_link(link.one_end, link.other_end)
+  require is_up(network, [], link.one_end, link.other_end)
   claim is_healthy(network, down + [link], id, position)
 
   if trials.first_where(trial => joins(trial.link, link.one_end, link.other_end)) is some(trial) {

@@ -4,7 +4,7 @@ import graph { UnionFind }
 import ./addresses { Address, Position }
 import ./audit { Finding }
 import ./audit_rules
-import ./network { CustomerId, Link, Network, TowerId }
+import ./network { CustomerId, Link, Network, TowerId, TowerPair }
 import ./outage_rules as rules
 import ./routing_rules
 import ./tracer { Tracer, Trail }
@@ -32,7 +32,7 @@ pub fn try_each_link(
   claim rules.are_true_trials(network, down, result)
   claim every trial in result { rules.has_true_routes(network, down, notes_routes, trial) }
 
-  var tracer = Tracer.new(network, down, notes_routes), needs = List<Set<Link>>()
+  var tracer = Tracer.new(network, down, notes_routes), needs = List<Set<TowerPair>>()
   for id, finding in start { needs.push(needed_links(tracer, id, finding)) }
 
   var trials = List<Trial>()
@@ -56,40 +56,18 @@ pub fn try_each_link(
 fn working_links(network: Network, down: [Link]) -> List<Link> {
   claim rules.are_working_links(network, down, result)
 
-  var links = List<Link>(), seen = Set.of(down)
-  for link in network.links {
-    invariant every other: Link { seen.has(other) == (down.has(other) or links.has(other)) }
-    invariant every listed in links {
-      routing_rules.is_up(network, down, listed.one_end, listed.other_end)
-    }
-
-    invariant every done in network.links {
-      _rest.has(done) or seen.has(done) or seen.has(done.reversed())
-    }
-
-    invariant every j in 0..links.size {
-      every i in 0..j {
-        not routing_rules.joins(links[i], links[j].one_end, links[j].other_end)
-      }
-    }
-
-    if seen.has(link) or seen.has(link.reversed()) { continue }
-    links.push(link)
-    seen.add(link)
-  }
-
-  links
+  network.links.filter(link => not link.pair().is_among(down))
 }
 
 // The links that a block's healthy addresses cross, on the way out or back to any of the gateway's
 // addresses. Losing any other link takes away only routes that they don't use, so it can't hurt
 // them.
-fn needed_links(tracer: Tracer, id: CustomerId, start: Finding) -> Set<Link> {
+fn needed_links(tracer: Tracer, id: CustomerId, start: Finding) -> Set<TowerPair> {
   proved require tracer.network.is_traceable()
   proved require audit_rules.is_sound(tracer.network, tracer.down, id, start)
   claim has_needs(tracer.network, tracer.down, id, result)
 
-  var links = Set<Link>()
+  var links = Set<TowerPair>()
   for index, range in start.ranges {
     invariant every i in 0..index {
       if start.ranges[i].verdict == :healthy { has_hops(links, start.ranges[i].outward) }
@@ -114,7 +92,7 @@ fn needed_links(tracer: Tracer, id: CustomerId, start: Finding) -> Set<Link> {
 
   prove every link: Link {
     every position: Position {
-      if not links.has(link_between(link.one_end, link.other_end)) {
+      if not links.has(link.pair()) {
         not rules.hurts(tracer.network, tracer.down, link, id, position)
       }
     }
@@ -125,18 +103,11 @@ fn needed_links(tracer: Tracer, id: CustomerId, start: Finding) -> Set<Link> {
   links
 }
 
-fn add_hops(edit links: Set<Link>, trail: Trail) {
+fn add_hops(edit links: Set<TowerPair>, trail: Trail) {
   claim has_hops(links, trail)
-  claim every link in old links { links.has(link) }
+  claim every pair in old links { links.has(pair) }
 
-  for i in 1..trail.towers.size {
-    links.add(link_between(trail.towers[i - 1], trail.towers[i]))
-  }
-}
-
-// This is the same whichever end is given first.
-fn link_between(a: TowerId, b: TowerId) -> Link {
-  Link { one_end: min(a, b), other_end: max(a, b) }
+  for i in 1..trail.towers.size { links.add(TowerPair(trail.towers[i - 1], trail.towers[i])) }
 }
 
 // `start` and `needs` are about the network with `down` down, and the tracer has lost `link` too.
@@ -145,7 +116,7 @@ fn find_hurt(
   down: [Link],
   link: Link,
   start: [Finding],
-  needs: [Set<Link>],
+  needs: [Set<TowerPair>],
 ) -> List<Hurt> {
   proved require tracer.network.is_traceable(), tracer.down == down + [link]
   proved require start.size == tracer.network.customers.size, needs.size == start.size
@@ -166,7 +137,7 @@ fn find_hurt(
     invariant rules.lists_hurt(network, down, link, id, hurt)
     invariant rules.has_true_routes(network, down, tracer.notes_routes, Trial { link, hurt })
 
-    if not needs[id].has(link_between(link.one_end, link.other_end)) { continue }
+    if not needs[id].has(link.pair()) { continue }
     faults = new_faults(tracer, id, start[id])
     proof new_faults_are_hurt(network, down, link, id, start[id], faults)
     if faults.ranges.is_empty() { continue }
@@ -207,28 +178,20 @@ fn new_faults(tracer: Tracer, id: CustomerId, start: Finding) -> Finding {
 // Two towers are in one set if a chain of working links joins them.
 fn join_towers(network: Network, down: [Link]) -> UnionFind {
   var islands = UnionFind.new()
-  for link in network.links {
-    if not down.has(link) and not down.has(link.reversed()) {
-      _ = islands.union(link.one_end, link.other_end)
-    }
-  }
+  for link in working_links(network, down) { _ = islands.union(link.one_end, link.other_end) }
 
   islands
 }
 
 // Every link that would hurt the block is among these.
-spec fn has_needs(network: Network, down: [Link], id: CustomerId, links: Set<Link>) -> Bool {
+spec fn has_needs(network: Network, down: [Link], id: CustomerId, links: Set<TowerPair>) -> Bool {
   every link: Link {
-    if rules.hurts_block(network, down, link, id) {
-      links.has(link_between(link.one_end, link.other_end))
-    }
+    if rules.hurts_block(network, down, link, id) { links.has(link.pair()) }
   }
 }
 
-spec fn has_hops(links: Set<Link>, trail: Trail) -> Bool {
-  every i in 1..trail.towers.size {
-    links.has(link_between(trail.towers[i - 1], trail.towers[i]))
-  }
+spec fn has_hops(links: Set<TowerPair>, trail: Trail) -> Bool {
+  every i in 1..trail.towers.size { links.has(TowerPair(trail.towers[i - 1], trail.towers[i])) }
 }
 
 spec fn has_reply_hops(
@@ -236,7 +199,7 @@ spec fn has_reply_hops(
   down: [Link],
   from: TowerId,
   address: Address,
-  links: Set<Link>,
+  links: Set<TowerPair>,
 ) -> Bool {
   any trail: Trail {
     routing_rules.follows(network, down, from, address.family, address.position, trail)
@@ -250,7 +213,7 @@ proof fn is_spared(
   down: [Link],
   id: CustomerId,
   start: Finding,
-  links: Set<Link>,
+  links: Set<TowerPair>,
   link: Link,
   position: Position,
 ) {
@@ -268,7 +231,7 @@ proof fn is_spared(
     has_reply_hops(network, down, customer.tower, address, links)
   }
 
-  require not links.has(link_between(link.one_end, link.other_end))
+  require not links.has(link.pair())
 
   claim not rules.hurts(network, down, link, id, position)
 
@@ -292,12 +255,12 @@ proof fn reply_is_spared(
   down: [Link],
   from: TowerId,
   address: Address,
-  links: Set<Link>,
+  links: Set<TowerPair>,
   link: Link,
 ) {
   require routing_rules.reply_arrives(network, down, from, address)
   require has_reply_hops(network, down, from, address, links)
-  require not links.has(link_between(link.one_end, link.other_end))
+  require not links.has(link.pair())
   claim routing_rules.reply_arrives(network, down + [link], from, address)
 
   (family, position) = (address.family, address.position)

@@ -2,7 +2,9 @@
 
 import ./addresses { Address, Family, Position, Prefix }
 import ./file_rules as rules
-import ./network { Customer, Gateway, GatewayAddresses, Link, Network, Route, Tower, TowerId }
+import ./network {
+  Customer, Gateway, GatewayAddresses, Link, Network, Route, Tower, TowerId, TowerPair,
+}
 import ./statements { Statement }
 
 // Something that's probably a mistake, but doesn't stop the network from being traced.
@@ -191,7 +193,7 @@ fn Parser.new(lines: [Statement]) -> Parser {
     towers.push(Tower { name })
   }
 
-  Parser { network: Network { towers }, tower_ids }
+  Parser { network: Network(towers), tower_ids }
 }
 
 fn Parser.add(edit self, lines: [Statement], index: Size) {
@@ -214,7 +216,7 @@ fn Parser.add(edit self, lines: [Statement], index: Size) {
 }
 
 fn Parser.add_link(edit self, a: Str, b: Str) {
-  @network.links.add(Link { one_end: @find_tower(a), other_end: @find_tower(b) })
+  @network.add_link(Link { one_end: @find_tower(a), other_end: @find_tower(b) })
 }
 
 fn Parser.add_route(edit self, prefix: Prefix, via: Str) {
@@ -268,7 +270,7 @@ fn find_flags(network: Network, tower_ids: Map<Text, TowerId>, lines: [Statement
 
     if line is :route(_, _, via) {
       neighbor = tower_ids[via]
-      if not network.has_link(tower, neighbor) {
+      if not network.has_link(TowerPair(tower, neighbor)) {
         flags.push(Flag { line: index + 1, slip: :no_link(tower, neighbor) })
       }
     }

@@ -25,19 +25,21 @@ test "every kind of line is read" {
     Route { prefix: prefix("10.0.0.0/8"), target: :neighbor(1) },
   ]
   block = prefix("10.0.1.0/24")
-  expected = Network {
-    towers: [
-      Tower { name: "hill", routes: hill_routes },
-      Tower { name: "lake", routes: [Route { prefix: block, target: :local(:customer(0)) }] },
-    ],
-    links: Set.of([Link { one_end: 0, other_end: 1 }]),
-    customers: [Customer { name: "Lake View School", block, tower: 1 }],
-    gateways: Map.of_pairs([
-      (addresses.Family.ipv4, Gateway { tower: 0, addresses: [address("192.0.2.1")] }),
-    ]),
-  }
+  var expected = Network([
+    Tower { name: "hill", routes: hill_routes },
+    Tower { name: "lake", routes: [Route { prefix: block, target: :local(:customer(0)) }] },
+  ])
+  expected.add_link(Link { one_end: 0, other_end: 1 })
+  expected.customers = [Customer { name: "Lake View School", block, tower: 1 }]
+  expected.gateways[:ipv4] = Gateway { tower: 0, addresses: [address("192.0.2.1")] }
 
   expect parse(text) == Parsed { network: expected, flags: [] }
+}
+
+test "a link that's written again, either way round, is kept as it was first written" {
+  parsed = parse("tower a\ntower b\ntower c\nlink b a\nlink a b\nlink a c\nlink b a")
+  expect parsed.network.links
+    == [Link { one_end: 1, other_end: 0 }, Link { one_end: 0, other_end: 2 }]
 }
 
 test "stray host bits and routes with no link are flagged, in the order of their lines" {

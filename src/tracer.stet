@@ -1,7 +1,7 @@
 // Follows an address from tower to tower.
 
 import ./addresses { Family, Position }
-import ./network { Host, Link, Network, Route, RouteId, Target, TowerId }
+import ./network { Host, Link, Network, Route, RouteId, Target, TowerId, TowerPair }
 import ./prefix_table { PrefixTable }
 import ./routing_rules as rules
 
@@ -69,7 +69,15 @@ pub fn Tracer.new(network: Network, down: [Link], notes_routes: Bool = false) ->
 pub fn Tracer.set_down(edit self, down: [Link]) {
   claim identical(@network, old @network), @down == down, @notes_routes == old @notes_routes
 
-  changed = down.filter(link => not @down.has(link)) + @down.filter(link => not down.has(link))
+  changed = down.filter(link => not link.pair().is_among(@down))
+    + @down.filter(link => not link.pair().is_among(down))
+  prove every a: TowerId {
+    every b: TowerId {
+      changed.any(link => rules.joins(link, a, b))
+        or rules.is_up(@network, down, a, b) == rules.is_up(@network, @down, a, b)
+    }
+  }
+
   for id in 0..@tables.size {
     if changed.any(link => link.one_end == id or link.other_end == id) {
       @tables[id] = tables_of(@network, down, id)
@@ -98,9 +106,8 @@ fn table_of(network: Network, down: [Link], tower: TowerId, family: Family) -> P
 
 fn works(network: Network, down: [Link], tower: TowerId, route: Route) -> Bool {
   :neighbor(next) = route.target else return true
-  network.has_link(tower, next)
-    and not down.has(Link { one_end: tower, other_end: next })
-    and not down.has(Link { one_end: next, other_end: tower })
+  pair = TowerPair(tower, next)
+  network.has_link(pair) and not pair.is_among(down)
 }
 
 // The tower treats every address from the one asked about through `last` this way.

@@ -76,7 +76,7 @@ test "a tracer whose links go down and come back traces like a new one" (masks: 
   address = addresses.parse_address("10.0.0.7") else panic("it's valid")
   var tracer = Tracer.new(triangle_network, [])
   for mask in masks {
-    down = triangle_network.links.keys().filter(link => ((mask >> link.one_end) & 1) == 1)
+    down = triangle_network.links.filter(link => ((mask >> link.one_end) & 1) == 1)
     tracer.set_down(down)
     fresh = Tracer.new(triangle_network, down)
     for from in 0..triangle_network.towers.size {

@@ -238,6 +238,10 @@ pub spec fn is_bad(lines: [Statement], at: Int) -> Bool {
   has_own_fault(lines, at) or names_unknown_tower(lines, at) or lacks_gateway(lines, at)
 }
 
+pub spec fn has_no_bad_line(lines: [Statement]) -> Bool {
+  every at in 0..lines.size { not is_bad(lines, at) }
+}
+
 // Those reasons rank in that order, and this is the first line with the highest that the file has.
 pub spec fn is_to_blame(lines: [Statement], at: Int) -> Bool {
   if any other in 0..lines.size { has_own_fault(lines, other) } {

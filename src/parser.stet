@@ -1,10 +1,11 @@
 // Puts a file's statements together into a network, and flags its slips.
 
-import ./addresses { Address, Family, Position, Prefix }
+import ./addresses { Address, Prefix }
 import ./file_rules as rules
 import ./network {
   Customer, Gateway, GatewayAddresses, Link, Network, Route, Tower, TowerId, TowerPair,
 }
+import ./refusals { BadLine }
 import ./statements { Statement }
 
 // Something that's probably a mistake, but doesn't stop the network from being traced.
@@ -17,8 +18,6 @@ pub data Flag { line: Int, slip: Slip }
 
 pub data Parsed { network: Network, flags: List<Flag> }
 
-pub data BadLine { line: Int, message: Text }
-
 pub fn parse(text: Str) -> Parsed {
   claim if succeeds { result.network.is_traceable() }
   claim if succeeds {
@@ -26,7 +25,7 @@ pub fn parse(text: Str) -> Parsed {
       rules.are_statements_of(text, lines)
         and rules.is_network_of(result.network, lines, lines.size)
         and rules.are_flags_of(result.network, lines, lines.size, result.flags)
-        and every at in 0..lines.size { not rules.is_bad(lines, at) }
+        and rules.has_no_bad_line(lines)
     }
   }
 
@@ -49,105 +48,23 @@ fn assemble(lines: [Statement]) -> Parsed {
   }
 
   // A file is refused when, and only when, it has a bad line, and the failure names the right one.
-  claim if succeeds {
-    every at in 0..lines.size { not rules.is_bad(lines, at) }
-  }
+  claim if succeeds { rules.has_no_bad_line(lines) }
 
   claim if fails BadLine { line, .. } { rules.is_to_blame(lines, line - 1) }
 
-  // This comes first, or a mistyped tower line would be blamed on a line that names the tower.
-  check_own_faults(lines)
-
+  refusals.check(lines)
   var parser = Parser.new(lines)
   for index in 0..lines.size {
     invariant has_read(parser, lines, index)
-    invariant every at in 0..index { not rules.names_unknown_tower(lines, at) }
 
     parser.add(lines, index)
   }
 
-  // These need the whole file.
-  check_gateways(parser.network, lines)
   flags = find_flags(parser.network, parser.tower_ids, lines)
   Parsed { network: take parser.network, flags }
 }
 
-fn check_own_faults(lines: [Statement]) {
-  claim if succeeds {
-    every at in 0..lines.size { not rules.has_own_fault(lines, at) }
-  }
-
-  claim if fails BadLine { line, .. } { rules.is_to_blame(lines, line - 1) }
-
-  var towers = Set<Text>(), gateways = Set<Family>()
-  for index, line in lines {
-    invariant are_declared(towers, gateways, lines, index)
-    invariant every at in 0..index { not rules.has_own_fault(lines, at) }
-
-    if own_fault(line, towers, gateways) is some(message) {
-      fail BadLine { line: index + 1, message }
-    }
-
-    if line is :tower(name) { towers.add(name) }
-    if line is :gateway(listed) { gateways.add(listed[0].family) }
-  }
-}
-
-// These are the towers and the gateways of the first `count` lines.
-spec fn are_declared(
-  towers: Set<Text>,
-  gateways: Set<Family>,
-  lines: [Statement],
-  count: Int,
-) -> Bool {
-  towers.is_empty() == (rules.towers_before(lines, count) == 0)
-    and (every name: Text { towers.has(name) == rules.has_tower_line(lines, count, name) })
-    and every family: Family {
-      gateways.has(family) == rules.has_gateway_line(lines, count, family)
-    }
-}
-
-// What's wrong with a line that comes below these towers and gateways.
-fn own_fault(line: Statement, towers: Set<Text>, gateways: Set<Family>) -> Text? {
-  match line {
-    :unreadable(why) => why
-
-    // The command line names a link as A,B.
-    :tower(name) if name.has(',') => "a tower's name can't have a comma"
-    :tower(name) if towers.has(name) => "there's already a tower named {name}"
-    :link(a, b) if a == b => "{a} can't be linked to itself"
-    :route(_, _, _) | :customer(_, _, _) | :gateway(_) if towers.is_empty() =>
-      "this has to come after a tower line"
-    :gateway(listed) if clash_among(listed) is some(clash) => clash
-    :gateway(listed) if gateways.has(listed[0].family) =>
-      "there's already an {listed[0].family.title} gateway"
-    else => none
-  }
-}
-
-fn clash_among(listed: GatewayAddresses) -> Text? {
-  claim (result is none) == rules.can_share_a_gateway(listed)
-
-  var seen = Set<Position>()
-  for index, address in listed {
-    invariant every position in seen {
-      any i in 0..index { listed[i].position == position }
-    }
-
-    if address.family != listed[0].family { return "a gateway can't mix IPv4 and IPv6" }
-    if seen.has(address.position) { return "a gateway can't list an address twice" }
-    seen.add(address.position)
-  }
-
-  none
-}
-
-type Parser {
-  network: Network,
-  tower_ids: Map<Text, TowerId>,
-  line: Int = 0,
-  towers_started: Size = 0,
-}
+type Parser { network: Network, tower_ids: Map<Text, TowerId>, towers_started: Size = 0 }
 
 // Each name that has a tower line stands for a tower with that name.
 spec fn has_towers(
@@ -198,12 +115,9 @@ fn Parser.new(lines: [Statement]) -> Parser {
 
 fn Parser.add(edit self, lines: [Statement], index: Size) {
   proved require index < lines.size, has_read(self, lines, index)
-  proved require not rules.has_own_fault(lines, index)
-  claim if succeeds { has_read(self, lines, index + 1) }
-  claim fails == rules.names_unknown_tower(lines, index)
-  claim if fails BadLine { line, .. } { line == index + 1 }
+  proved require not rules.is_bad(lines, index)
+  claim has_read(self, lines, index + 1)
 
-  @line = index + 1
   match lines[index] {
     :blank => {}
     :tower(_) => @towers_started += 1
@@ -216,12 +130,12 @@ fn Parser.add(edit self, lines: [Statement], index: Size) {
 }
 
 fn Parser.add_link(edit self, a: Str, b: Str) {
-  @network.add_link(Link { one_end: @find_tower(a), other_end: @find_tower(b) })
+  @network.add_link(Link { one_end: @tower_ids[a], other_end: @tower_ids[b] })
 }
 
 fn Parser.add_route(edit self, prefix: Prefix, via: Str) {
   tower = @enclosing_tower()
-  neighbor = @find_tower(via)
+  neighbor = @tower_ids[via]
   @network.towers[tower].routes.push(Route { prefix, target: :neighbor(neighbor) })
 }
 
@@ -239,20 +153,7 @@ fn Parser.add_gateway(edit self, listed: GatewayAddresses) {
   @network.towers[tower].routes.append(routes)
 }
 
-fn Parser.find_tower(self, name: Str) -> TowerId {
-  @tower_ids.get(name) else fail BadLine { line: @line, message: "there's no tower named {name}" }
-}
-
 fn Parser.enclosing_tower(self) -> TowerId { @towers_started - 1 }
-
-fn check_gateways(network: Network, lines: [Statement]) {
-  for index, line in lines {
-    if line is :customer(_, written, _) and not network.gateways.has(written.prefix.family) {
-      message = "there's no {written.prefix.family.title} gateway to trace this block from"
-      fail BadLine { line: index + 1, message }
-    }
-  }
-}
 
 fn find_flags(network: Network, tower_ids: Map<Text, TowerId>, lines: [Statement]) -> List<Flag> {
   proved require has_towers(network.towers, tower_ids, lines, lines.size)

@@ -1,9 +1,9 @@
 // What a file's statements mean, written out for claims. Nothing here runs, and none of it calls
-// the parser. An `at` is the index of a line, which is one less than its number.
+// the code that it judges. An `at` is the index of a line, which is one less than its number.
 
 import ./addresses { Address, Family, Prefix }
+import ./flags { Flag }
 import ./network { Link, Network, Route, Tower }
-import ./parser { Flag }
 import ./routing_rules { is_up }
 import ./statements { Statement }
 
@@ -260,7 +260,7 @@ spec fn outside_addresses(network: Network, tower: Int, family: Family) -> [Addr
   if gateway.tower == tower { gateway.addresses[1..] } else { [] }
 }
 
-spec fn holds(prefix: Prefix, address: Address) -> Bool {
+spec fn holds_address(prefix: Prefix, address: Address) -> Bool {
   prefix.family == address.family and prefix.first <= address.position <= prefix.last
 }
 
@@ -281,9 +281,10 @@ pub spec fn is_true_flag(network: Network, lines: [Statement], flag: Flag) -> Bo
       outside = outside_addresses(network, tower_of(lines, at), prefix.family)
       lines[at] is :route(_, written, _)
         and prefix == written.prefix
-        and holds(prefix, named)
+        and holds_address(prefix, named)
         and any nth in 0..outside.size {
-          outside[nth] == named and every earlier in 0..nth { not holds(prefix, outside[earlier]) }
+          outside[nth] == named
+            and every earlier in 0..nth { not holds_address(prefix, outside[earlier]) }
         }
     }
   }
@@ -298,7 +299,7 @@ pub spec fn is_flagged(network: Network, lines: [Statement], at: Int, flags: [Fl
         })
     and (if lines[at] is :route(_, written, _) {
       outside = outside_addresses(network, tower_of(lines, at), written.prefix.family)
-      (every address in outside { not holds(written.prefix, address) })
+      (every address in outside { not holds_address(written.prefix, address) })
         or any flag in flags { flag.line == at + 1 and flag.slip is :leads_back(_, _) }
     })
     and if lines[at] is :route(_, _, via) {

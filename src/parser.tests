@@ -1,5 +1,7 @@
 import addr
 import unicode
+import ./addresses { Address, Prefix }
+import ./network { Customer, Gateway, Link, Route, Tower }
 
 const sample = """
   # Two towers.

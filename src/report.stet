@@ -3,9 +3,9 @@
 import printf
 import ./addresses { Family, Position, Prefix }
 import ./audit { Finding, Reply, Verdict }
+import ./flags { Flag, Slip }
 import ./network { Customer, CustomerId, Host, Link, Network, RouteId }
 import ./outages { Trial }
-import ./parser { Flag, Slip }
 import ./report_rules as rules
 import ./tracer { Trail }
 

@@ -3,10 +3,10 @@
 
 import ./addresses { Family }
 import ./audit { Finding, Range, Verdict }
+import ./flags { Flag }
 import ./netip { Netip }
 import ./network { CustomerId, Network }
 import ./outages { Hurt, Trial }
-import ./parser { Flag }
 import ./report { Row }
 
 pub spec fn claimed_rows(rows: [Row]) -> [Row] { rows.filter(row => row is not :other(_)) }

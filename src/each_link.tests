@@ -1,8 +1,6 @@
 // Runs the real main with --each-link, on a simulated machine.
 import server/scenarios { CommandResult, run_command }
-import ./main
-
-fn with_tool(scene: fn()) { scenarios.run(main.main, autostart: false, scene) }
+import ./helpers { refused, with_tool }
 
 const triangle = """
   link hub mast
@@ -136,10 +134,9 @@ test "--faults leaves out the lines of harmless links, and still counts them" wi
 }
 
 test "a bad --down is still refused" with scenarios {
-  expected = "towertrace: --down: there's no link between ridge and farm\n"
   with_tool(() => {
     expect run_command("- --each-link --down ridge,farm", input: spur_and_farm)
-      == CommandResult { exit_code: 2, stderr: expected }
+      == refused("--down: there's no link between ridge and farm")
   })
 }
 

@@ -1,16 +1,6 @@
 // These tests run the real main, and the real Go code, on a simulated machine.
 import server/scenarios { CommandResult, run_command, start_command, write_file }
-
-const kiambu: [u8] = embed "../examples/kiambu.net"
-
-fn with_tool(scene: fn()) {
-  scenarios.run(main, autostart: false, () => {
-    write_file("kiambu.net", kiambu)
-    scene()
-  })
-}
-
-const one_tower = "tower a\ngateway 192.0.2.1\n"
+import ./helpers { kiambu, one_tower, refused, with_line, with_tool }
 
 test "the example's report" with scenarios {
   expected = """
@@ -77,10 +67,6 @@ test "a name can't send commands to the terminal" with scenarios {
     expect flagged.starts_with("line 2: a\u{fffd} has no link to a\u{fffd}, ")
     expect not run_command("-", input: "link a\u{1b}[2J b").stderr.has(0x1b)
   })
-}
-
-fn refused(message: Str) -> CommandResult {
-  CommandResult { exit_code: 2, stderr: "towertrace: {message}\n" }
 }
 
 test "a file that can't be used gives no report" with scenarios {
@@ -198,20 +184,10 @@ test "a route that follows a pasted line separator isn't lost in a comment" with
   })
 }
 
-const hub_and_mast = """
-  link hub mast
-  tower hub
-    gateway 198.51.100.1
-    route 10.0.0.0/24 via mast
-  tower mast
-    customer 10.0.0.0/24 Ann
-    route 0.0.0.0/0 via hub
-  """
-
 test "a route via mast#2 isn't traced through mast" with scenarios {
   with_tool(() => {
-    expect run_command("-", input: hub_and_mast.replace("via mast", "via mast#2"))
-      == refused("line 4: a # needs a space before it")
+    expect run_command("-", input: with_line(7, "  route 10.0.0.0/24 via mast#2"))
+      == refused("line 7: a # needs a space before it")
   })
 }
 
@@ -373,7 +349,7 @@ test "each listed address in a customer's block is taken by the gateway" with sc
 }
 
 test "a gateway that mixes families or repeats an address gives no report" with scenarios {
-  mixed = hub_and_mast.replace("198.51.100.1", "198.51.100.1 2001:db8::1")
+  mixed = with_line(6, "  gateway 198.51.100.1 2001:db8::1")
   repeated = """
     tower hub
       gateway 2001:db8::1 2001:db8::2 2001:DB8:0::1
@@ -381,25 +357,10 @@ test "a gateway that mixes families or repeats an address gives no report" with 
     """
 
   with_tool(() => {
-    expect run_command("-", input: mixed) == refused("line 3: a gateway can't mix IPv4 and IPv6")
+    expect run_command("-", input: mixed) == refused("line 6: a gateway can't mix IPv4 and IPv6")
     expect run_command("-", input: repeated)
       == refused("line 2: a gateway can't list an address twice")
   })
-}
-
-// A healthy file, with the line of this number replaced.
-fn with_line(number: Int, line: Str) -> Text {
-  var lines: List<Text> = [
-    "link hub mast",
-    "tower mast",
-    "  customer 10.0.0.0/24 Ann",
-    "  route 0.0.0.0/0 via hub",
-    "tower hub",
-    "  gateway 198.51.100.1 203.0.113.9",
-    "  route 10.0.0.0/24 via mast",
-  ]
-  lines[number - 1] = line
-  lines.join("\n") + "\n"
 }
 
 test "a gateway that sends outside traffic back in is flagged" with scenarios {
@@ -672,8 +633,7 @@ test "a block can be its whole family, with the gateway at either end of it" wit
 }
 
 test "a line separator is refused in a comment that isn't on the last line" with scenarios {
-  input =
-    hub_and_mast.replace("via mast", "via mast # the school\u{2028}  route 10.0.0.0/25 via hub")
+  input = with_line(4, "  route 0.0.0.0/0 via hub # the school\u{2028}  route 10.0.0.0/25 via hub")
   with_tool(() => {
     expect run_command("-", input: input)
       == refused("line 4: a line has to end with LF or CR LF, not U+2028")
@@ -681,10 +641,10 @@ test "a line separator is refused in a comment that isn't on the last line" with
 }
 
 test "the first customer with no gateway is blamed, ahead of a bad --down" with scenarios {
-  blocks = "Ann\n  customer 2001:db8:1::/48 Ann\n  customer 2001:db8:2::/48 Ben"
+  ipv6_blocks = "  customer 2001:db8:1::/48 Ann\n  customer 2001:db8:2::/48 Ben"
   with_tool(() => {
-    expect run_command("- --down hub,spur", input: hub_and_mast.replace("Ann", blocks))
-      == refused("line 7: there's no IPv6 gateway to trace this block from")
+    expect run_command("- --down hub,spur", input: with_line(4, ipv6_blocks))
+      == refused("line 4: there's no IPv6 gateway to trace this block from")
   })
 }
 

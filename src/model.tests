@@ -4,7 +4,7 @@
 import addr
 import random
 import server/scenarios { CommandResult, run_command }
-import ./main
+import ./helpers { with_tool }
 
 data Spot { is_ipv6: Bool, bits: Text }
 
@@ -340,7 +340,7 @@ fn World.arguments(self) -> Text {
 
 test "the report matches the model's" (seed: u64) with scenarios {
   set_time_limit(120s)
-  scenarios.run(main.main, autostart: false, () => {
+  with_tool(() => {
     for region in Region.all {
       world = random_world(seed, region)
       expect run_command(world.arguments(), input: world.file().0) == world.expected()
@@ -351,7 +351,7 @@ test "the report matches the model's" (seed: u64) with scenarios {
 test "a gateway's last address beats an equal block that's written below it" with scenarios {
   world = random_world(8939218412881783327, :top)
   expect world.expected().stdout.contains("fff0: vanishes\n    out:  t0 (taken by the gateway)")
-  scenarios.run(main.main, autostart: false, () => {
+  with_tool(() => {
     expect run_command("-", input: world.file().0).stdout
       .contains("fff0: vanishes\n    out:  t0 (taken by the gateway)")
   })
@@ -479,7 +479,7 @@ fn World.sends_outside_traffic_in(self) -> Bool {
 
 test "a gateway that sends outside traffic back in never exits with 0" (seed: u64) with scenarios {
   set_time_limit(120s)
-  scenarios.run(main.main, autostart: false, () => {
+  with_tool(() => {
     for region in Region.all {
       world = wired_world(seed, region).without_faults()
       if world.sends_outside_traffic_in() {
@@ -566,7 +566,7 @@ fn World.expected_with_each_link(self) -> CommandResult {
 
 test "the report with --each-link matches the model's" (seed: u64) with scenarios {
   set_time_limit(120s)
-  scenarios.run(main.main, autostart: false, () => {
+  with_tool(() => {
     for region in Region.all {
       for world in [random_world(seed, region), wired_world(seed, region)] {
         expect run_command("{world.arguments()} --each-link", input: world.file().0)
@@ -598,7 +598,7 @@ fn World.with_routes(self) -> World { World { ..self, shows_routes: true } }
 test "the report with --routes matches the model's, and keeps its exit code" (seed: u64)
     with scenarios {
   set_time_limit(120s)
-  scenarios.run(main.main, autostart: false, () => {
+  with_tool(() => {
     for region in Region.all {
       plain = random_world(seed, region)
       world = plain.with_routes()
@@ -611,7 +611,7 @@ test "the report with --routes matches the model's, and keeps its exit code" (se
 
 test "so does the report with --routes and --each-link" (seed: u64) with scenarios {
   set_time_limit(120s)
-  scenarios.run(main.main, autostart: false, () => {
+  with_tool(() => {
     for region in Region.all {
       plain = wired_world(seed, region)
       world = plain.with_routes()

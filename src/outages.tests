@@ -1,9 +1,8 @@
-import ./helpers { ann, hub_and_spoke, listed }
-import ./parser
+import ./helpers { ann, hub_and_spoke, listed, parse_compact }
 
-// A line for each link tried, with the customers that it hurts. Semicolons stand for line breaks.
+// A line for each link tried, with the customers that it hurts.
 fn outcomes(text: Str, down: [Link] = []) -> List<Text> {
-  parsed = parser.parse(text.replace(";", "\n")).network
+  parsed = parse_compact(text).network
   try_each_link(parsed, down, audit.audit(parsed, down)).map(trial => {
     (a, b) = (parsed.towers[trial.link.one_end].name, parsed.towers[trial.link.other_end].name)
     var line = "{a},{b}:"

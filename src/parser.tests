@@ -1,6 +1,7 @@
 import addr
 import unicode
 import ./addresses { Address, Prefix }
+import ./helpers { parse_compact }
 import ./network { Customer, Gateway, Link, Route, Tower }
 
 const sample = """
@@ -39,7 +40,7 @@ test "every kind of line is read" {
 }
 
 test "a link that's written again, either way round, is kept as it was first written" {
-  parsed = parse("tower a\ntower b\ntower c\nlink b a\nlink a b\nlink a c\nlink b a")
+  parsed = parse_compact("tower a;tower b;tower c;link b a;link a b;link a c;link b a")
   expect parsed.network.links
     == [Link { one_end: 1, other_end: 0 }, Link { one_end: 0, other_end: 2 }]
 }
@@ -64,9 +65,8 @@ test "stray host bits and routes with no link are flagged, in the order of their
   expect parsed.network.towers[1].routes[0].prefix == prefix("10.0.0.128/25")
 }
 
-// Semicolons stand for line breaks.
 fn refusal(text: Str) -> Text {
-  _ = parse(text.replace(";", "\n")) catch e { return "{e.line}: {e.message}" }
+  _ = parse_compact(text) catch e { return "{e.line}: {e.message}" }
   "accepted"
 }
 

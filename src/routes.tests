@@ -1,8 +1,6 @@
 // Runs the real main with --routes, on a simulated machine.
 import server/scenarios { CommandResult, run_command }
-import ./main
-
-fn with_tool(scene: fn()) { scenarios.run(main.main, autostart: false, scene) }
+import ./helpers { refused, with_tool }
 
 const school = """
   link nairobi ruiru
@@ -38,10 +36,8 @@ test "a loop shows the default route that caused it" with scenarios {
 
 test "what's refused without --routes is refused with it" with scenarios {
   with_tool(() => {
-    expect run_command("- --routes --down nairobi,thika", input: school) == CommandResult {
-      exit_code: 2,
-      stderr: "towertrace: --down: there's no link between nairobi and thika\n",
-    }
+    expect run_command("- --routes --down nairobi,thika", input: school)
+      == refused("--down: there's no link between nairobi and thika")
   })
 }
 

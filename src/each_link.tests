@@ -133,7 +133,7 @@ test "--faults leaves out the lines of harmless links, and still counts them" wi
   })
 }
 
-test "a bad --down is still refused" with scenarios {
+test "a bad --down is refused with --each-link" with scenarios {
   with_tool(() => {
     expect run_command("- --each-link --down ridge,farm", input: spur_and_farm)
       == refused("--down: there's no link between ridge and farm")

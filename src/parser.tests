@@ -137,7 +137,7 @@ test "what follows any line break is read or refused, and other characters are j
   }
 }
 
-test "nor does any other character hide a line" (char: Char) { expect_nothing_hidden_by(char) }
+test "no character of any kind hides a line" (char: Char) { expect_nothing_hidden_by(char) }
 
 // Here a comment is found by its words: it starts with the first that begins with a #.
 fn without_comment(line: Str) -> Text {
@@ -280,7 +280,7 @@ fn expected_refusal(lines: [Text]) -> Text {
   "accepted"
 }
 
-test "every file of four such lines is blamed on the right one, for the right reason" {
+test "every small file of good and bad lines is blamed on the right one, for the right reason" {
   set_time_limit(120s)
   count = any_line.size
   for number in 0..count.pow(4) {

@@ -141,7 +141,7 @@ const ridge = """
     route 0.0.0.0/0 via mast
   """
 
-test "healthy ranges still show no paths" with scenarios {
+test "with --routes, healthy ranges show no paths" with scenarios {
   expected = """
     Clinic: 10.0.1.0/24 at mast
       10.0.1.0 - 10.0.1.255: healthy

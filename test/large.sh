@@ -2,6 +2,7 @@
 # Runs the built program, $PROGRAM, on a tree of 1,023 towers with 50 customers each. Each customer
 # has a route of its own at every tower above it, which makes about 460,000 lines.
 set -eu
+. "$(dirname "$0")/helpers.sh"
 
 awk -v towers=1023 -v each=50 '
 function block(tower, i,  n) {
@@ -25,37 +26,32 @@ BEGIN {
   }
 }' > network
 
-"$PROGRAM" network > out
+expect_exit 0 "$PROGRAM" network
 test "$(tail -n 1 out)" = \
   '51,150 blocks in 51,150 ranges: 51,150 healthy, 0 looping, 0 vanishing, 0 with no way back. 0 flags.'
 
 # The 255 towers from t4 down are cut off, and t2 sends their traffic back by its default route.
-code=0
-"$PROGRAM" network --down t2,t4 > out || code=$?
-test "$code" = 1
+expect_exit 1 "$PROGRAM" network --down t2,t4
 test "$(tail -n 1 out)" = \
   '51,150 blocks in 51,150 ranges: 38,400 healthy, 12,750 looping, 0 vanishing, 0 with no way back. 0 flags.'
 
 # With a customer's address listed as an outside one, just one of the gateway's routes is flagged.
-code=0
-sed 's/^gateway .*/& 10.0.100.7/' network | "$PROGRAM" - --faults > out || code=$?
-test "$code" = 1
+sed 's/^gateway .*/& 10.0.100.7/' network | expect_exit 1 "$PROGRAM" - --faults
 test "$(grep '^line ' out)" = \
   'line 53: 10.0.100.0/24 leads back into the network, but holds the outside address 10.0.100.7'
 
 # A fault on the last line is named ahead of an unknown tower on the first.
 last=$(($(wc -l < network) + 2))
 for fault in 'Tower x' '# caf\351'; do
-  code=0
-  { echo 'link t1 x'; cat network; printf "$fault\n"; } | "$PROGRAM" - > out 2> err || code=$?
-  test "$code" = 2
+  { echo 'link t1 x'; cat network; printf "$fault\n"; } | expect_exit 2 "$PROGRAM" -
   grep -q "^towertrace: line $last: " err
 done
 
-# Every link of a tree cuts off all that's below it. The ticket allows a minute for this.
-code=0
-timeout 60 "$PROGRAM" network --each-link > out || code=$?
-test "$code" = 1
+# --each-link has to finish within a minute on a network of this size.
+time_limit=60
+
+# Every link of a tree cuts off all that's below it.
+expect_exit 1 timeout "$time_limit" "$PROGRAM" network --each-link
 test "$(grep -c ' (cut off)$' out)" = 409700
 grep -qx 't2,t1: 25,550 blocks hurt, 25,550 cut off' out
 test "$(tail -n 1 out)" = '1,022 links tried, 1,022 harmful. 51,100 blocks at risk.'
@@ -63,17 +59,13 @@ test "$(tail -n 1 out)" = '1,022 links tried, 1,022 harmful. 51,100 blocks at ri
 # With a link between each two siblings, and no route over it, nobody is cut off. So every hurt block
 # has its paths printed.
 awk 'BEGIN { for (t = 2; t < 1023; t += 2) print "link t" t " t" t + 1 }' >> network
-code=0
-timeout 60 "$PROGRAM" network --each-link > out || code=$?
-test "$code" = 1
+expect_exit 1 timeout "$time_limit" "$PROGRAM" network --each-link
 test "$(grep -c '^    out:  ' out)" = 409700
 grep -qx 't2,t1: 25,550 blocks hurt, 0 cut off' out
 test "$(tail -n 1 out)" = '1,533 links tried, 1,022 harmful. 51,100 blocks at risk.'
 
 # With --routes, each of those paths that leaves its first tower has brackets.
-code=0
-timeout 60 "$PROGRAM" network --each-link --routes > out || code=$?
-test "$code" = 1
+expect_exit 1 timeout "$time_limit" "$PROGRAM" network --each-link --routes
 test "$(grep -c '^    out:  ' out)" = 409700
 grep -qxF '    out:  t1 [10.0.200.0/24] > t2 [0.0.0.0/0] > t1 (loop)' out
 test "$(grep -c '^    \(out:  \|back: \)t[0-9]* > ' out)" = 0

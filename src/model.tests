@@ -51,6 +51,7 @@ pub data World {
   lines: List<Line>,
   only_faults: Bool,
   shows_routes: Bool = false,
+  tries_each_link: Bool = false,
   lost: (Int, Int)? = none,  // The link that --each-link is trying.
 }
 
@@ -248,7 +249,7 @@ fn World.report_customer(self, index: Int, edit report: Text, edit verdicts: Lis
 
 fn counted(count: Int, noun: Str) -> Text { "{count} {noun}{if count == 1 { "" } else { "s" }}" }
 
-pub fn World.expected(self) -> CommandResult {
+fn World.first_report(self) -> CommandResult {
   blocks = @lines.count(line => line.kind == :customer)
   if blocks == 0 {
     return CommandResult { exit_code: 2, stderr: "towertrace: the file has no customers\n" }
@@ -312,9 +313,10 @@ fn World.loss_of(self, link: (Int, Int), before: Map<Int, List<Fate>>) -> Loss {
   loss
 }
 
-pub fn World.expected_with_each_link(self) -> CommandResult {
-  first = @expected()
-  if first.exit_code == 2 { return first }
+// All that the program should print, and its exit code.
+pub fn World.expected(self) -> CommandResult {
+  first = @first_report()
+  if first.exit_code == 2 or not @tries_each_link { return first }
   var before = Map<Int, List<Fate>>(), losses = List<Loss>()
   for index, line in @lines {
     if line.kind == :customer { before[index] = @fates(index) }

@@ -1,59 +1,50 @@
 // Compares the program's whole output and exit code with the model's, on random networks.
-import server/scenarios { run_command }
+import server/scenarios { CommandResult, run_command }
 import ./helpers { with_tool }
 import ./model { World }
 import ./random_worlds { Region, arguments_of, file_of, random_world, wired_world, without_faults }
 
 fn with_routes(world: World) -> World { World { ..world, shows_routes: true } }
 
-test "the report matches the model's" (seed: u64) with scenarios {
-  set_time_limit(120s)
-  with_tool(() => {
-    for region in Region.all {
-      world = random_world(seed, region)
-      expect run_command(arguments_of(world), input: file_of(world)) == world.expected()
-    }
-  })
-}
+fn with_each_link(world: World) -> World { World { ..world, tries_each_link: true } }
 
-test "the report with --each-link matches the model's" (seed: u64) with scenarios {
-  set_time_limit(120s)
+fn run(world: World) -> CommandResult { run_command(arguments_of(world), input: file_of(world)) }
+
+// Runs the worlds that `draw` gives for each region. --routes mustn't change an exit code.
+fn compare_with_model(draw: fn(Region) -> List<World>) {
   with_tool(() => {
     for region in Region.all {
-      for world in [random_world(seed, region), wired_world(seed, region)] {
-        expect run_command("{arguments_of(world)} --each-link", input: file_of(world))
-          == world.expected_with_each_link()
+      for world in draw(region) {
+        outcome = run(world)
+        expect outcome == world.expected()
+        if world.shows_routes {
+          expect outcome.exit_code == run(World { ..world, shows_routes: false }).exit_code
+        }
       }
     }
   })
 }
 
-test "the report with --routes matches the model's, and keeps its exit code" (seed: u64)
-    with scenarios {
+test "the report matches the model's" (seed: u64) with scenarios {
   set_time_limit(120s)
-  with_tool(() => {
-    for region in Region.all {
-      plain = random_world(seed, region)
-      world = with_routes(plain)
-      outcome = run_command(arguments_of(world), input: file_of(world))
-      expect outcome == world.expected()
-      expect outcome.exit_code == run_command(arguments_of(plain), input: file_of(plain)).exit_code
-    }
+  compare_with_model(region => [random_world(seed, region)])
+}
+
+test "the report with --each-link matches the model's" (seed: u64) with scenarios {
+  set_time_limit(120s)
+  compare_with_model(region => {
+    [with_each_link(random_world(seed, region)), with_each_link(wired_world(seed, region))]
   })
 }
 
-test "so does the report with --routes and --each-link" (seed: u64) with scenarios {
+test "the report with --routes matches the model's" (seed: u64) with scenarios {
   set_time_limit(120s)
-  with_tool(() => {
-    for region in Region.all {
-      plain = wired_world(seed, region)
-      world = with_routes(plain)
-      outcome = run_command("{arguments_of(world)} --each-link", input: file_of(world))
-      expect outcome == world.expected_with_each_link()
-      expect outcome.exit_code
-        == run_command("{arguments_of(plain)} --each-link", input: file_of(plain)).exit_code
-    }
-  })
+  compare_with_model(region => [with_routes(random_world(seed, region))])
+}
+
+test "the report with --routes and --each-link matches the model's" (seed: u64) with scenarios {
+  set_time_limit(120s)
+  compare_with_model(region => [with_routes(with_each_link(wired_world(seed, region)))])
 }
 
 test "a gateway's last address beats an equal block that's written below it" with scenarios {
@@ -83,9 +74,7 @@ test "a gateway that sends outside traffic back in never exits with 0" (seed: u6
   with_tool(() => {
     for region in Region.all {
       world = without_faults(wired_world(seed, region))
-      if sends_outside_traffic_in(world) {
-        expect run_command(arguments_of(world), input: file_of(world)).exit_code != 0
-      }
+      if sends_outside_traffic_in(world) { expect run(world).exit_code != 0 }
     }
   })
 }
@@ -156,7 +145,7 @@ test "the wired networks have every kind of harm, and every change of exit code"
   var added = List<Text>(), codes = Set<(Int, Int)>()
   for seed in 0..600 {
     world = wired_world(u64(seed), Region.all[seed % Region.all.size])
-    (first, whole) = (world.expected(), world.expected_with_each_link())
+    (first, whole) = (world.expected(), with_each_link(world).expected())
     added.push(whole.stdout[first.stdout.size..])
     if world.links.size >= 3 { codes.add((first.exit_code, whole.exit_code)) }
   }
@@ -171,7 +160,7 @@ test "the wired networks have every kind of harm, and every change of exit code"
 // How many faulty ranges the first report has, and how many the sections of --each-link add.
 fn faulty_ranges(world: World) -> (Int, Int) {
   first = world.expected().stdout.count("out:")
-  (first, world.expected_with_each_link().stdout.count("out:") - first)
+  (first, with_each_link(world).expected().stdout.count("out:") - first)
 }
 
 test "the networks have ranges that --routes splits, at the start and under a link" {

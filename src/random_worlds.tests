@@ -156,5 +156,6 @@ pub fn arguments_of(world: World) -> Text {
   var arguments = if world.only_faults { "- --faults" } else { "-" }
   if world.down is some((a, b)) { arguments.add(" --down t{a},t{b}") }
   if world.shows_routes { arguments.add(" --routes") }
+  if world.tries_each_link { arguments.add(" --each-link") }
   arguments
 }

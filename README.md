@@ -1,28 +1,47 @@
 # Tower Route Tracer
 
-Follows a wireless provider's static routes from tower to tower, and finds the exact address ranges that loop, vanish or
-have no way back. It traces every customer block out from the gateway and back again, for IPv4 and IPv6. Go's net/netip
-reads the prefixes.
+This command checks the hand-written routes of a wireless provider. You describe your towers, radio links, routes and
+customers in a file. It follows each customer's addresses out from the gateway and back again, for IPv4 and IPv6, and prints
+the exact ranges that loop, vanish or have no way back. It can also tell you whom the loss of a link would hurt.
 
-## Running it
-Building needs Stet, Go 1.23 or later and a C compiler. Keep the folder tmp/main.foreign beside the program.
+## A first run
+This is the whole of examples/school.net. It has two towers, and one route that's too narrow.
+
+    link nairobi thika                  # a radio link, which works both ways
+
+    tower nairobi                       # the lines below are this tower's
+      gateway 198.51.100.1 203.0.113.9  # its own address, and then one on the internet
+      route 10.20.1.0/24 via thika
+      route 10.20.2.0/25 via thika      # the school's block has grown since
+
+    tower thika
+      customer 10.20.1.0/24 Thika Market
+      customer 10.20.2.0/24 Thika High School
+      route 0.0.0.0/0 via nairobi
+
+Build the program and give it the file. Building needs Stet, a C compiler and Go 1.23 or later, since Go's net/netip reads
+the addresses. If you move the program, keep the folder tmp/main.foreign beside it.
 
     stet build
-    tmp/main examples/kiambu.net                                # every range of every block
-    tmp/main examples/kiambu.net --down nairobi,ruiru --faults  # one link down, and only what's wrong
-    tmp/main examples/kiambu.net --each-link                    # then whom the loss of each link would hurt
-    tmp/main examples/kiambu.net --routes                       # with the route that each tower chose
+    tmp/main examples/school.net
 
-Part of the first report:
+The program prints this, and exits with 1 because it found a fault:
 
-    line 27: 10.30.1.5/24 has stray host bits, and is read as 10.30.1.0/24
+    Thika Market: 10.20.1.0/24 at thika
+      10.20.1.0 - 10.20.1.255: healthy
 
     Thika High School: 10.20.2.0/24 at thika
       10.20.2.0 - 10.20.2.127: healthy
-      10.20.2.128 - 10.20.2.255: loops
-        out:  nairobi > ruiru > nairobi (loop)
-        back: thika > ruiru > nairobi (arrives)
+      10.20.2.128 - 10.20.2.255: vanishes
+        out:  nairobi (no usable route)
+        back: thika > nairobi (arrives) for 198.51.100.1
 
+    2 blocks in 3 ranges: 2 healthy, 0 looping, 1 vanishing, 0 with no way back. 0 flags.
+
+Half of the school's block vanishes. The `out:` line shows that its traffic stops at nairobi, and the `back:` line shows that
+its replies would arrive. Change `/25` to `/24` in the file, and every range is healthy.
+
+## Reading the report
 | A range is | when |
 |-|-|
 | `healthy` | traffic reaches the customer, and replies reach every address that the gateway lists |
@@ -30,27 +49,63 @@ Part of the first report:
 | `vanishes` | outward traffic meets a tower with no usable route, or is handed to someone else |
 | `no way back` | outward traffic arrives, but replies to one of those addresses loop or vanish |
 
-It exits with 0 if every range is healthy and no line is flagged, 1 if not, 2 if the command line or the file can't be
-used, and 3 if the report couldn't be written, or 141 if its reader closed the pipe. The file `-` is standard input.
-A file with no customers, such as an empty one, can't be used.
+A `back:` line shows the reply to the first listed address that fails, or to the first of all if every reply arrives. It ends
+with that address if the gateway lists several.
 
-## Which route each tower chose
-With `--routes`, each tower that passes the traffic on is followed by the prefix of the route that it chose. Here
-`tmp/main examples/kiambu.net --routes` shows that ruiru fell back on its default route:
+The report begins with *flags*, if there are any. A flag names a line that's probably a slip, and there are three kinds:
+- A prefix has stray host bits, as `10.30.1.5/24` does. It's traced with those bits cleared.
+- A route leads to a tower that there's no link to. It's never used.
+- A route at a gateway's tower holds one of that gateway's outside addresses, and so leads back into the network. It's flagged
+  whatever other routes there are, and whether or not its link exists or is up. This flag changes no path or verdict.
+
+The program exits with 0 if every range is healthy and no line is flagged, and with 1 if not. It exits with 2 if the command
+line or the file can't be used, with 3 if the report couldn't be written, and with 141 if its reader closed the pipe.
+
+## Writing the file
+The file is UTF-8 text, and the example above has every kind of line. The name `-` stands for standard input.
+
+- A `link` may be anywhere in the file. A `route`, a `customer` or a `gateway` belongs to the `tower` above it.
+- There's one `gateway` for IPv4 customers, and one for IPv6. Traffic starts at its tower, and replies go to each address that
+  it lists. The first is its own, and the others are outside ones that are reached through it. **List an outside address,**
+  since only the listed ones are checked.
+- A second `route` for the same prefix is a backup. Backups are tried in the order written.
+- Each `customer` line is a customer of its own, even if another has the same name, and **each block needs its own line.** The
+  words after the block are the name, and the line is refused if one of them is a prefix of either family, with or without
+  stray host bits. `Shop 24/7` and `Camera 10.0.1.9` are good names.
+- A `#` that begins a line or follows white space starts a comment, which may hold a prefix or another `#`. So a customer
+  written as `Shop #4` is `Shop`. A line whose first `#` touches the word before it, as in `via mast#2`, is refused.
+
+A file with a bad line gets no report, and nor does one with no customers. The message names the first line that has a fault
+of its own, such as `Tower hub` or a second `tower mast`. Only if there's none does it name the first line that mentions an
+unknown tower. Text that isn't UTF-8 comes before both, and is named by its first line with a bad byte. NOTES.md lists all
+the reasons to refuse a line.
+
+## Options
+The options work in any mix. You can try them on examples/kiambu.net, which has five towers and some backup routes.
+
+| Option | What it does |
+|-|-|
+| `--down A,B` | It takes down the link between towers A and B. |
+| `--faults` | It leaves out the healthy ranges, and the links that hurt nobody. |
+| `--routes` | It shows the route that each tower chose. |
+| `--each-link` | It adds whom the loss of each link would hurt. |
+
+### Which route each tower chose
+With `--routes`, each tower that passes the traffic on is followed by the prefix of the route that it chose, and the last name
+on a line has none. This part of `tmp/main examples/kiambu.net --routes` shows that ruiru fell back on its default route:
 
       10.20.2.128 - 10.20.2.255: loops
         out:  nairobi [10.20.0.0/16] > ruiru [0.0.0.0/0] > nairobi (loop)
-        back: thika [0.0.0.0/0] > ruiru [0.0.0.0/0] > nairobi (arrives)
+        back: thika [0.0.0.0/0] > ruiru [0.0.0.0/0] > nairobi (arrives) for 198.51.100.1
 
-It works with `--down`, `--faults` and `--each-link`. With a link down, the brackets show the route that's chosen then. On a
-`back:` line that ends with an address, they're for that address.
+With a link down, the brackets show the route that's chosen then. On a `back:` line, they're for the address that's replied to.
 
-The brackets are true of every address in the range. So a faulty range is split where its addresses pass the same towers by
-different routes, and the line of counts has each piece as a range. No address's verdict changes, and nor does the exit code.
+The brackets are true of every address in the range. So a faulty range is split just where the brackets on its `out:` line
+change, and each piece is counted as a range. A healthy range is never split.
 
-## Which links you can't afford to lose
-`--each-link` prints the usual report, and then takes each link down in turn. With `--down`, that link stays down
-throughout. So `tmp/main examples/kiambu.net --each-link --down kiambu,ruiru` shows what's exposed during that repair:
+### Which links you can't afford to lose
+`--each-link` prints the usual report, and then takes each working link down in turn. With `--down`, that link stays down
+throughout. So `tmp/main examples/kiambu.net --each-link --down kiambu,ruiru` ends with what's exposed during that repair:
 
     Without nairobi,ruiru:
 
@@ -68,53 +123,21 @@ throughout. So `tmp/main examples/kiambu.net --each-link --down kiambu,ruiru` sh
     kiambu,limuru: 0 blocks hurt, 0 cut off
     4 links tried, 2 harmful. 2 blocks at risk.
 
-A link *hurts* an address that's healthy in the first report, and isn't with that link down. A hurt block is *cut off* if no
-chain of working links joins its tower to its gateway's, which needs a new radio. Any other is shown with its hurt ranges
-and their paths, and may only need better routes. `--faults` leaves out the links that hurt nobody. The exit code is 1 if
-any link hurts a block.
+A link *hurts* an address that's healthy in the first report, and isn't with that link down. The links that hurt the most
+blocks come first, and each one's blocks are in file order. A hurt block is *cut off* if no chain of working links joins its
+tower to its gateway's, which needs a new radio. Any other is shown with its hurt ranges and their paths, and may only need
+better routes. The exit code is 1 if any link hurts a block.
 
-**Mend the first report's faults, and then run it again.** An address that's already faulty can't be hurt. That's why
-`kiambu,limuru` looks harmless above, though it's the only link to Limuru Tea Estate.
-
-## The file
-    link nairobi thika                    # a radio link, which works both ways
-
-    tower nairobi                         # the lines below are this tower's
-      gateway 198.51.100.1 203.0.113.9    # traffic starts here, and replies come to these addresses
-      route 10.20.0.0/16 via thika
-
-    tower thika
-      customer 10.20.2.0/24 Thika High School
-      route 0.0.0.0/0 via nairobi
-
-There's one `gateway` for IPv4 customers, and one for IPv6. A `link` may be anywhere in the file. A prefix with stray host
-bits is flagged, and so is a route to a tower that there's no link to. Each `customer` line counts as a customer of its own,
-even if another has the same name.
-
-**Each block needs its own `customer` line.** A line is refused if any word of its name would be read as a prefix, of either
-family, with or without stray host bits. Anything else after the block is taken as the name. So `Shop 24/7` and
-`Camera 10.0.1.9` are good names, but a mistyped second block, such as `10.0.1.0/33` or `10.0.1.0/24,`, isn't noticed or traced.
-A comment may hold a prefix.
-
-A `gateway`'s first address is its own, and any others are outside ones that are reached through it. **List an outside
-address.** Only the addresses listed are checked, so without one, a tower that reaches the gateway and nothing beyond it has
-healthy customers. If there are several, a `back:` line shows the first whose reply fails, or the first if all arrive, as in
-`back: mast (no usable route) for 203.0.113.9`.
-
-Each `route` of a gateway's tower is flagged if its prefix holds one of that gateway's outside addresses, whatever other
-routes there are, and whether or not its link exists or is up. The flag changes no path or verdict.
-
-    line 7: 0.0.0.0/0 leads back into the network, but holds the outside address 203.0.113.9
-
-A second route for the same prefix is a backup. **Shared traffic isn't traced:** if your routers spread traffic over equal
-routes, a fault behind the second isn't reported until the first one's link is down.
-
-A `#` that begins a line or follows white space starts a comment, which may hold any further `#`. So a customer written as
-`Shop #4` is `Shop`. A line whose first `#` touches the word before it, as in `via mast#2`, is refused.
-
-If a file is refused, the message names the first line that has a fault of its own, such as `Tower hub` or a second
-`tower mast`. Only if there's none does it name the first line that mentions an unknown tower. Text that isn't UTF-8
-comes before both, and is named by its first line with a bad byte.
+## Limits
+These can hide a fault:
+- Only the addresses that a gateway lists are checked on the way back. If it lists no outside one, a tower that reaches the
+  gateway and nothing beyond it has healthy customers.
+- Shared traffic isn't traced. If your routers spread traffic over equal routes, a fault behind the second isn't reported
+  until the first one's link is down.
+- A mistyped second block on a `customer` line, such as `10.0.1.0/33` or `10.0.1.0/24,`, is taken as part of the name, and
+  isn't traced.
+- `--each-link` can't hurt an address that's already faulty. That's why `kiambu,limuru` looks harmless above, though it's the
+  only link to Limuru Tea Estate. **Mend the first report's faults, and then run it again.**
 
 ## What's proved, and what's tested
 The proofs run from the text of the file to the ranges and verdicts that are printed, with any link down or none. They also

@@ -7,7 +7,7 @@ link ruiru   thika
 link kiambu  limuru
 
 tower nairobi
-  gateway 198.51.100.1
+  gateway 198.51.100.1 203.0.113.9
   route 10.20.0.0/16 via ruiru
   route 10.20.0.0/16 via kiambu    # the backup
   route 10.30.0.0/16 via kiambu
@@ -26,6 +26,7 @@ tower kiambu
   route 10.20.0.0/16 via ruiru
   route 10.30.1.5/24 via limuru
   route 198.51.100.0/24 via nairobi
+  route 203.0.113.0/24 via nairobi
 
 tower limuru
   customer 10.30.0.0/23 Limuru Tea Estate

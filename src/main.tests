@@ -3,6 +3,31 @@
 import server/scenarios { CommandResult, run_command, start_command, write_file }
 import ./helpers { kiambu, one_tower, refused, with_tool }
 
+const school: [u8] = embed "../examples/school.net"
+
+test "README.md's first run, before and after its route is mended" with scenarios {
+  expected = """
+    Thika Market: 10.20.1.0/24 at thika
+      10.20.1.0 - 10.20.1.255: healthy
+
+    Thika High School: 10.20.2.0/24 at thika
+      10.20.2.0 - 10.20.2.127: healthy
+      10.20.2.128 - 10.20.2.255: vanishes
+        out:  nairobi (no usable route)
+        back: thika > nairobi (arrives) for 198.51.100.1
+
+    2 blocks in 3 ranges: 2 healthy, 0 looping, 1 vanishing, 0 with no way back. 0 flags.
+
+    """
+
+  with_tool(() => {
+    write_file("school.net", school)
+    expect run_command("school.net") == CommandResult { exit_code: 1, stdout: expected }
+    write_file("school.net", school.replace("/25", "/24"))
+    expect run_command("school.net").exit_code == 0
+  })
+}
+
 test "kiambu.net's report has every verdict, and a flag" with scenarios {
   expected = """
     line 27: 10.30.1.5/24 has stray host bits, and is read as 10.30.1.0/24
@@ -14,15 +39,15 @@ test "kiambu.net's report has every verdict, and a flag" with scenarios {
       10.20.2.0 - 10.20.2.127: healthy
       10.20.2.128 - 10.20.2.255: loops
         out:  nairobi > ruiru > nairobi (loop)
-        back: thika > ruiru > nairobi (arrives)
+        back: thika > ruiru > nairobi (arrives) for 198.51.100.1
 
     Limuru Tea Estate: 10.30.0.0/23 at limuru
       10.30.0.0 - 10.30.0.255: vanishes
         out:  nairobi > kiambu (no usable route)
-        back: limuru (no usable route)
+        back: limuru (no usable route) for 198.51.100.1
       10.30.1.0 - 10.30.1.255: no way back
         out:  nairobi > kiambu > limuru (arrives)
-        back: limuru (no usable route)
+        back: limuru (no usable route) for 198.51.100.1
 
     3 blocks in 5 ranges: 2 healthy, 1 looping, 1 vanishing, 1 with no way back. 1 flag.
 
@@ -38,7 +63,7 @@ test "README.md's example of --routes" with scenarios {
     expect run_command("kiambu.net --routes").stdout.contains("""
         10.20.2.128 - 10.20.2.255: loops
           out:  nairobi [10.20.0.0/16] > ruiru [0.0.0.0/0] > nairobi (loop)
-          back: thika [0.0.0.0/0] > ruiru [0.0.0.0/0] > nairobi (arrives)
+          back: thika [0.0.0.0/0] > ruiru [0.0.0.0/0] > nairobi (arrives) for 198.51.100.1
       """)
   })
 }
@@ -88,7 +113,7 @@ test "with a link down, the backups take over on the way out and on the way back
         10.20.2.0 - 10.20.2.127: healthy
         10.20.2.128 - 10.20.2.255: loops
           out:  nairobi > kiambu > ruiru > kiambu (loop)
-          back: thika > ruiru > kiambu > nairobi (arrives)
+          back: thika > ruiru > kiambu > nairobi (arrives) for 198.51.100.1
       """)
   })
 }

@@ -42,11 +42,8 @@ None.
 - A tower knows nothing of links further on.
 - A customer's block and each gateway address count as routes at their tower, so a longer route there takes traffic away.
   Among usable routes with equal prefixes, those win, and then the one written first.
-- Customer blocks may overlap. Each is reported whole, and the part that another `customer` line or a gateway address takes
-  vanishes. So if Ann's line is written twice, the second vanishes.
-- A path has no hop limit, so a long one that arrives is healthy.
-- An IPv4-mapped prefix, such as `::ffff:10.0.0.0/120`, is IPv6, and never matches IPv4 traffic.
-- A link that's written twice is one link.
+- Customer blocks may overlap. Each is reported whole, and the part that another `customer` line takes vanishes, as does an
+  address that's "taken by the gateway". So if Ann's line is written twice, the second vanishes.
 
 ### The report
 - Adjacent addresses that take the same towers to the same end are one range, even if different routes lead them there. Under

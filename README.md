@@ -130,6 +130,10 @@ better routes. The exit code is 1 if any link hurts a block.
 
 ## Limits
 These can hide a fault:
+- A file that's cut short, or joined to another with no newline between them, can pass.
+- There's no hop limit, so a long path that arrives is healthy, though a real packet may expire on the way.
+- Addresses that no customer has aren't traced, and nor is traffic between customers.
+- An IPv4-mapped route, such as `::ffff:10.0.0.0/120`, is IPv6, and never matches IPv4 traffic.
 - Only the addresses that a gateway lists are checked on the way back. If it lists no outside one, a tower that reaches the
   gateway and nothing beyond it has healthy customers.
 - Shared traffic isn't traced. If your routers spread traffic over equal routes, a fault behind the second isn't reported
@@ -138,6 +142,14 @@ These can hide a fault:
   isn't traced.
 - `--each-link` can't hurt an address that's already faulty. That's why `kiambu,limuru` looks harmless above, though it's the
   only link to Limuru Tea Estate. **Mend the first report's faults, and then run it again.**
+
+These can raise a false alarm:
+- A link that's written twice is one link, and not a spare radio.
+- A block that's written at two towers vanishes at one.
+
+A tree of 1,023 towers with 460,000 routes takes a few seconds and about 200 MB, or about 300 MB with `--each-link`. But
+`--each-link` can need minutes and gigabytes on a long ring or a large grid. Its work grows with the number of routes at each
+link's two towers, and with the length of the report, which is held in memory. `--routes` makes the report longer.
 
 ## What's proved, and what's tested
 The proofs run from the text of the file to the ranges and verdicts that are printed, with any link down or none. They also
@@ -216,9 +228,5 @@ The main test, in src/model.tests, compares the whole output and the exit code w
 lie all over the address space, and have default routes, short prefixes, gateways with up to three addresses, `--down` and
 `--faults`. Another does the same for `--each-link`, and adds networks that are mostly healthy and have backup routes. Two
 more do it with `--routes`.
-
-test/large.sh runs 1,023 towers with 460,000 routes, which takes a few seconds and 220 MB. With `--each-link` it takes about
-5 seconds and 310 MB. That grows with the number of routes at each link's two towers, and with the length of the report,
-which is held in memory. `--routes` adds little time, but makes the report longer.
 
 **Checked at run time:** that the addresses and prefix lengths that go to and from Go fit their family.

@@ -1,5 +1,5 @@
-// The rules of NOTES.md, written out for claims. Nothing here runs, and none of it calls the code
-// that it judges.
+// The rules of routing in README.md and NOTES.md, written out for claims. Nothing here runs, and
+// none of it calls the code that it judges.
 
 import ./addresses { Address, Family, Position, Prefix }
 import ./audit { Finding, Range, Reply, Verdict }

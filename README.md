@@ -151,82 +151,36 @@ A tree of 1,023 towers with 460,000 routes takes a few seconds and about 200 MB,
 `--each-link` can need minutes and gigabytes on a long ring or a large grid. Its work grows with the number of routes at each
 link's two towers, and with the length of the report, which is held in memory. `--routes` makes the report longer.
 
-## What's proved, and what's tested
-The proofs run from the text of the file to the ranges and verdicts that are printed, with any link down or none. They also
-cover which paths, routes, blocks and links are found, but **printing those is only tested.** That includes which customer
-or link a heading names. The proofs trust Go to read and print each address correctly.
+## What's proved, and what's only tested
+Stet's prover checks the statements below for every file and every mix of options. It trusts Go to read and print each address
+correctly. The rules that it proves are written out in the files src/\*_rules.stet, apart from the code that they judge.
 
-**Reading the file** (src/file_rules.stet, claimed in src/statements.stet and src/parser.stet; src/addresses.stet)
-- A line is passed over only if it has no words before its comment. Any other is read as its words say, or stops the run.
-  No line is hidden in a comment or a name by an unusual line break.
-- No word of a file that's accepted is cut short by a `#`.
-- No word of an accepted customer's name is a prefix: each has no slash, or Go refused it as one.
-- Every tower, link, route, customer and gateway address in the file is in the network that's traced, and nothing else is.
-  Each tower has its routes in the order written.
-- A prefix holds exactly the addresses that begin with its first bits, as many as its length says. So of two that match an
-  address, the longer lies inside the shorter.
-- Every prefix with stray host bits is flagged, and so is every route to a tower that there's no link to. No flag is false.
-- Every route of a gateway's tower that holds one of its outside addresses is flagged, with the first listed one that it
-  holds, and no other line gets that flag.
-- A line that can be read stops the run when, and only when, NOTES.md says so, as when it names an unknown tower.
-- The line that's blamed is the first with a fault of its own. Only if there's none is it the first that names an unknown
-  tower, and failing that, the first customer with no gateway.
+- **Nothing in the file is lost.** Each line is read as its words say, or stops the run. No line is hidden by an unusual line
+  break, no word is cut short by a `#`, and no word of a customer's name is a prefix. The network that's traced has just the
+  file's towers, links, routes, customers and gateways.
+- **The right lines are flagged or blamed.** Every slip of the three kinds gets a flag with its line number, and no flag is
+  false. A line that can be read stops the run just when NOTES.md says so, and the blame follows the order given there.
+- **The paths are the true ones.** At each tower, the longest matching usable prefix decides the next hop. Every address in a
+  range takes the range's path. No path crosses a link that's down or doesn't exist, and a loop is followed only once.
+- **The ranges and verdicts are exact.** The ranges cover each block exactly once, in order, and are as wide as they can be.
+  Each has the verdict in the table above, and is printed with it, unless it's healthy and `--faults` hides it.
+- **`--each-link` misses nothing.** It tries every working link once, ranks the links, and finds just the blocks that each one
+  hurts. Unless a block is marked as cut off, its ranges cover just its hurt addresses, once each.
+- **`--routes` finds the routes that the towers chose,** and changes neither a verdict nor whether the exit code is 0 or 1.
+- **The exit code can be trusted.** Once the command line is accepted, 0 and 1 come only after a whole report on at least one
+  block. It's 0 just when there's no flag, no faulty range and no harmful link among those tried.
+- **Building the network and tracing the first report never panic,** and that tracing always finishes.
 
-**Tracing** (src/routing_rules.stet, claimed of `audit` in src/audit.stet)
-- At each tower of each path, the longest matching usable prefix decides the next hop.
-- The ranges cover each customer block exactly once, in order, and two ranges in a row never have the same outward path,
-  unless `--routes` has split them.
-- Each range has the verdict that the table above gives it. So it's healthy when, and only when, its traffic reaches that
-  customer, and replies reach every address that the gateway lists.
-- The path for the `back:` line is the one to the first listed address whose reply fails, or to the first if all arrive.
-- Every address in a range takes the range's outward path, and no other.
-- No path has a tower twice, apart from the hop that closes a loop.
-- No path crosses the link that's down, or a link that doesn't exist.
-- Tracing always finishes. It never panics, and nor does building the network from the file's lines. For the extra tracing
-  that `--each-link` does, this is only tested.
+The rest is only tested:
+- A good file and a good `--down` get a report at all. Nothing else panics, and `--each-link` finishes.
+- The command line and the file are read correctly, and text that isn't UTF-8 is blamed on the right line.
+- The Go code is right, and an IPv4 address has 32 bits and an IPv6 one 128. What goes to and from Go is also checked on every
+  call, to see that it fits its family.
+- The paths and brackets that were found are the ones printed, and each heading names the right customer or link.
+- The words of flags and messages, the line number in a message, the lines of counts, and exit codes 2 and 3 are right.
+- Flags come in order and once each. Links that tie come in the order written, and `--faults` hides just the harmless ones.
+- The blocks that are marked as cut off are the right ones.
 
-**The report** (src/report_rules.stet, claimed in src/report.stet and src/main.stet)
-- Every flag gets a line that starts with its line number.
-- Every range gets one line, in order, with its first and last address and the word for its verdict. `--faults` leaves out
-  the healthy ones, and no others.
-- Once the command line is accepted, the exit code is 0 or 1 only if the whole report was written. It's 0 if no line is
-  flagged, every range is healthy and no link that's tried is harmful, and 1 if not.
-- A report that exits with 0 or 1 has traced at least one customer block.
-- The link that's taken down is the one that `--down` names.
-
-**`--each-link`** (src/outage_rules.stet, claimed in src/outages.stet, src/report.stet and src/main.stet)
-- Every link that's up is tried once, and the links are ranked by blocks hurt.
-- Each harmful link gets a section, with just the blocks that it hurts, once each and in file order.
-- Unless a block is marked as cut off, each of its hurt addresses is in exactly one range, and no other address is in any.
-  The ranges are in order, and two that touch never have the same outward path, unless `--routes` has split them.
-- Their paths and verdicts are the true ones with that link down. No path crosses it, or the link that `--down` names.
-- Exit code 0 means that there's no flag, and that every address of every block is healthy, and stays so whichever one link
-  is lost.
-
-**`--routes`** (src/routing_rules.stet and src/outage_rules.stet, claimed in src/audit.stet, src/outages.stet and src/main.stet)
-- On a faulty range's paths, each tower that passes the traffic on gets one route for its brackets. That route is the tower's
-  own, and leads to the next tower.
-- It's the longest usable match, given the links that are down. That holds for every address in the range on the way out,
-  and for the address that's replied to on the way back.
-- `--routes` splits only faulty ranges, and only where the prefix of an outward route changes.
-- It changes no address's verdict, and never turns exit code 0 into 1, or 1 into 0.
-
-**Only tested**
-- That a well-formed line is accepted, and that a good file and a good `--down` get a report at all.
-- The Go code, and that an IPv4 address has 32 bits and an IPv6 one 128.
-- Reading the command line and opening the file, and which line is named if it isn't UTF-8.
-- That each faulty range has its `out:` and `back:` lines, and that they show the paths and the address that were traced.
-- That the brackets show the prefixes of the routes that were traced, each after its own tower.
-- The names and prefixes in headings, the words of flags and messages, and the counts on the last line.
-- The order of the flags, and that none is given twice.
-- That the message gives the blamed line's number and what's wrong with it, and which failures exit with 2 and which with 3.
-- That splitting the lines and wording the report don't panic.
-- For `--each-link`: which hurt blocks are cut off, the order of links that tie, the lines of counts, and which of those
-  `--faults` leaves out.
-
-The main test, in src/model.tests, compares the whole output and the exit code with a plain model's. Its random networks
-lie all over the address space, and have default routes, short prefixes, gateways with up to three addresses, `--down` and
-`--faults`. Another does the same for `--each-link`, and adds networks that are mostly healthy and have backup routes. Two
-more do it with `--routes`.
-
-**Checked at run time:** that the addresses and prefix lengths that go to and from Go fit their family.
+The main tests, in src/model_comparison.tests, compare the whole output and the exit code with those of the slow, plain model
+in src/model.tests, on random networks and with every option. test/large.sh runs the tree of 1,023 towers. To check it all, run
+`stet prove --thorough` and then `stet test --thorough --scripts`.

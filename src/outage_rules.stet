@@ -171,7 +171,6 @@ pub proof fn harmless_means_safe(
     // The address is in one range, which is healthy, and no verdict is wrong.
     audit_rules.verdicts_are_exact(network, down, id, start[id])
     prove routing_rules.times_covered(start[id].ranges, position) == 1
-    prove is_healthy(network, down, id, position)
     prove every link in network.links { is_healthy(network, down + [link], id, position) } by {
       survives_loss(network, down, trials, id, position, link)
     }

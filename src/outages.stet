@@ -79,10 +79,6 @@ fn needed_links(tracer: Tracer, id: CustomerId, start: Finding) -> Set<TowerPair
   from = tracer.network.customers[id].tower
   listed = tracer.network.gateway_of(id).addresses
   for index, address in listed {
-    invariant every range in start.ranges {
-      if range.verdict == :healthy { has_hops(links, range.outward) }
-    }
-
     invariant every i in 0..index {
       has_reply_hops(tracer.network, tracer.down, from, listed[i], links)
     }

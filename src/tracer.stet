@@ -159,6 +159,8 @@ pub fn Tracer.trace(self, from: TowerId, family: Family, position: Position) -> 
 
     // No tower is passed twice, so the walk runs out of them.
     invariant towers.all_distinct(tower => tower), towers.size <= @tables.size + 1
+
+    // A link only leads to a tower that exists, so there's always a table to look in.
     invariant every tower in towers { tower < @tables.size }
     invariant towers.size > 0, towers[0] == from, position <= last
     invariant every other: Position {

@@ -153,9 +153,9 @@ link's two towers, and with the length of the report, which is held in memory. `
 
 ## What's proved, and what's only tested
 Stet's prover checks the statements below for every file and every mix of options. It trusts Go to read and print each address
-correctly. The rules that it proves are written out in the files src/\*_rules.stet, apart from the code that they judge.
+correctly. Most of the rules are written out in the files `src/*_rules.stet`, apart from the code that they judge.
 
-- **Nothing in the file is lost.** Each line is read as its words say, or stops the run. No line is hidden by an unusual line
+- **Every line is accounted for.** Each is read as its words say, or stops the run. No line is hidden by an unusual line
   break, no word is cut short by a `#`, and no word of a customer's name is a prefix. The network that's traced has just the
   file's towers, links, routes, customers and gateways.
 - **The right lines are flagged or blamed.** Every slip of the three kinds gets a flag with its line number, and no flag is
@@ -164,8 +164,8 @@ correctly. The rules that it proves are written out in the files src/\*_rules.st
   range takes the range's path. No path crosses a link that's down or doesn't exist, and a loop is followed only once.
 - **The ranges and verdicts are exact.** The ranges cover each block exactly once, in order, and are as wide as they can be.
   Each has the verdict in the table above, and is printed with it, unless it's healthy and `--faults` hides it.
-- **`--each-link` misses nothing.** It tries every working link once, ranks the links, and finds just the blocks that each one
-  hurts. Unless a block is marked as cut off, its ranges cover just its hurt addresses, once each.
+- **`--each-link` finds just the blocks that each link hurts.** It tries every working link once, and ranks them by blocks
+  hurt. Unless a block is marked as cut off, its ranges cover just its hurt addresses, once each.
 - **`--routes` finds the routes that the towers chose,** and changes neither a verdict nor whether the exit code is 0 or 1.
 - **The exit code can be trusted.** Once the command line is accepted, 0 and 1 come only after a whole report on at least one
   block. It's 0 just when there's no flag, no faulty range and no harmful link among those tried.

@@ -233,7 +233,7 @@ spec fn lacks_gateway(lines: [Statement], at: Int) -> Bool {
     and not has_gateway_line(lines, lines.size, written.prefix.family)
 }
 
-// The reasons that NOTES.md gives to refuse a file.
+// The reasons that NOTES.md gives to refuse a file for one of its lines.
 pub spec fn is_bad(lines: [Statement], at: Int) -> Bool {
   has_own_fault(lines, at) or names_unknown_tower(lines, at) or lacks_gateway(lines, at)
 }
